@@ -1,0 +1,65 @@
+// The camera is a honeycomb of pixels, which is itself shaped like a hexagon.
+import ./point { Point }
+
+// How many pixels lie between the middle one and a corner.
+pub const reach = 15
+
+// How much of the sky one pixel is across.
+pub const degrees_per_pixel = 0.16
+
+// The rows of a honeycomb are closer together than the pixels in a row. This is also a pixel's
+// area.
+pub const row_height = 0.8660254037844386
+
+// A place in the honeycomb. The columns slant, so each row starts half a pixel further right.
+pub data Cell { column: Int, row: Int }
+
+// Light is counted in photons. A working pixel can read below zero, since the sky's average glow
+// has been taken off. A dead one has no number at all, so it can't be mistaken for a dark one.
+pub type Reading = dead | light(Int)
+
+// What the camera recorded of one flash. A cell that isn't in it is past the camera's edge.
+pub type Image = Map<Cell, Reading>
+
+pub const directions: List<Cell> = [
+  Cell { column: 1, row: 0 },
+  Cell { column: 0, row: 1 },
+  Cell { column: -1, row: 1 },
+  Cell { column: -1, row: 0 },
+  Cell { column: 0, row: -1 },
+  Cell { column: 1, row: -1 },
+]
+
+pub fn Cell.center(self) -> Point {
+  Point { x: F64(@column) + F64(@row) / 2.0, y: F64(@row) * row_height }
+}
+
+pub fn Cell.step(self, direction: Cell) -> Cell {
+  Cell { column: @column + direction.column, row: @row + direction.row }
+}
+
+pub fn Cell.neighbors(self) -> List<Cell> { directions.map(direction => @step(direction)) }
+
+// Every cell that's at most this many steps from the middle.
+pub fn cells_within(steps: Int) -> List<Cell> {
+  var found = List<Cell>()
+  for row in -steps..=steps {
+    for column in -steps..=steps {
+      if (column + row).abs() <= steps { found.push(Cell { column, row }) }
+    }
+  }
+
+  found
+}
+
+pub fn pixels() -> List<Cell> { cells_within(reach) }
+
+expect pixels().size == 721
+
+test "a pixel has six different neighbors, each one unit away" {
+  cell = Cell { column: 4, row: -7 }
+  expect Set.of(cell.neighbors()).size == 6
+  for neighbor in cell.neighbors() {
+    expect ((neighbor.center() - cell.center()).length() - 1.0).abs() < 1e-9
+  }
+}

@@ -1,0 +1,35 @@
+import ./camera { Reading }
+
+// Cleans a camera that's a single row of pixels, and returns the columns that are kept.
+fn kept(row: [Reading]) -> List<Int> {
+  var image = Map<Cell, Reading>()
+  for column, reading in row { image[Cell { column, row: 0 }] = reading }
+  clean(image).map(hit => hit.cell.column)
+}
+
+test "a bright pixel and a glowing one keep each other" {
+  expect kept([:light(0), :light(6), :light(3), :light(2)]) == [1, 2]
+}
+
+test "a pixel by itself is noise, however bright" {
+  expect kept([:light(2), :light(90), :light(2)]) == []
+}
+
+test "pixels that only glow are noise" { expect kept([:light(5), :light(5), :light(5)]) == [] }
+
+test "a dark pixel parts two lit ones, and dead ones don't" {
+  expect kept([:light(9), :light(0), :light(9)]) == []
+  expect kept([:light(9), :dead, :light(9)]) == [0, 2]
+  expect kept([:light(9), :dead, :dead, :dead, :light(3)]) == [0, 4]
+}
+
+test "a dead pixel isn't taken for a lit one either" {
+  expect kept([:dead, :light(9), :dead, :light(0)]) == []
+}
+
+test "a row is cleaned as if its dead pixels had been cut out of it" (row: List<Reading>) {
+  expect kept(row).map(column => row[column]) == {
+    working = row.filter(reading => reading != :dead)
+    kept(working).map(column => working[column])
+  }
+}
