@@ -1,0 +1,26 @@
+// Images without any noise, for tests whose answers are worked out by hand.
+import ./camera { Image, Reading }
+import ./circle { Circle }
+import ./point { Point }
+import ./ring
+
+pub const middle_ring = Circle { center: Point {}, radius: 7.0 }
+
+pub fn ring_image(circle: Circle, efficiency: F64) -> Image {
+  Map.of(camera.pixels(), cell => {
+    light = efficiency * ring.ideal_light(circle, cell.center())
+    (cell, Reading.light(light.round().to_int_clamped(0, 999)))
+  })
+}
+
+pub fn with_reading(take image: Image, reading: Reading, is_changed: fn(Point) -> Bool) -> Image {
+  for cell in camera.pixels() {
+    if is_changed(cell.center()) { image[cell] = reading }
+  }
+
+  image
+}
+
+pub fn with_dead(image: Image, is_dead: fn(Point) -> Bool) -> Image {
+  with_reading(image, :dead, is_dead)
+}

@@ -1,0 +1,48 @@
+import ./camera { Cell }
+import ./drawn { middle_ring, ring_image, with_dead }
+
+fn read(circle: Circle, image: Image) -> Permille? {
+  efficiency(samples_along(circle, image, cleaning.clean(image)))
+}
+
+fn is_near(found: Permille?, wanted: Int) -> Bool { ((found else 0) - wanted).abs() <= 10 }
+
+fn sample(reading: Reading, photons: Size) -> Sample {
+  Sample { sector: 0, reading, expected: photons * 1000, is_kept: true }
+}
+
+test "efficiency is the light that came, over the light that was due" {
+  expect efficiency([sample(:light(9), 10), sample(:light(-1), 2), sample(:light(7), 8)]) == 750
+}
+
+test "a dark pixel lowers the efficiency, and a dead one doesn't" {
+  expect efficiency([sample(:light(8), 10), sample(:light(0), 10)]) == 400
+  expect efficiency([sample(:light(8), 10), sample(:dead, 10)]) == 800
+}
+
+test "there's no efficiency without a working pixel" {
+  expect efficiency([]) is none
+  expect efficiency([sample(:dead, 10)]) is none
+}
+
+test "perfect mirrors give thirty photons for each pixel's length of ring" {
+  total = camera.pixels().sum(cell => ideal_light(middle_ring, cell.center()))
+  expect (total / (tau * middle_ring.radius) - 30.0).abs() < 0.3
+}
+
+test "small and large rings give the same efficiency" {
+  radius = each(6.0, 6.7, 7.6)
+  circle = Circle { center: Point { x: 1.2, y: 0.4 }, radius }
+  expect is_near(read(circle, ring_image(circle, 0.8)), 800)
+}
+
+test "a ring reads the same with half of the camera dead" {
+  image = with_dead(ring_image(middle_ring, 0.7), point => point.x < 0.0)
+  expect is_near(read(middle_ring, image), 700)
+}
+
+test "light that falls past the camera's edge is lost" {
+  // The camera's top edge is at -13, so a third of this ring is above it.
+  circle = Circle { center: Point { y: -9.9 }, radius: 7.0 }
+  expect 550 < (read(circle, ring_image(circle, 0.9)) else 0) < 610
+}
