@@ -1,0 +1,53 @@
+import ./camera { Image }
+import ./drawn { middle_ring, ring_image, with_dead, with_reading }
+import ./point { Point }
+
+fn sectors_in(image: Image) -> List<Sector> {
+  by_sector(ring.samples_along(middle_ring, image, cleaning.clean(image))).map(it => sector(it))
+}
+
+fn stray_in(image: Image) -> Percent {
+  hits = cleaning.clean(image)
+  samples = ring.samples_along(middle_ring, image, hits)
+  stray_light(middle_ring, hits, samples, ring.efficiency(samples) else panic("no pixel works"))
+}
+
+// This covers the six sectors from twelve o'clock to three.
+fn is_top_right(point: Point) -> Bool { point.x >= 0.0 and point.y < 0.0 }
+
+// Seven pixels in the middle of the ring, with 700 photons in all.
+fn with_shower(image: Image) -> Image { with_reading(image, :light(100), it => it.length() < 1.5) }
+
+test "a whole ring is complete and has no stray light, bright or dim" {
+  image = ring_image(middle_ring, each(0.5, 1.0))
+  expect completeness(sectors_in(image)) == 100
+  expect stray_in(image) == 0
+}
+
+test "a dark quarter is a gap" {
+  sectors = sectors_in(with_reading(ring_image(middle_ring, 0.8), :light(0), is_top_right))
+  expect sectors == List.filled(6, Sector.gap) + List.filled(18, Sector.lit)
+  expect completeness(sectors) == 75
+}
+
+test "a dead quarter is missing, and the ring is still complete" {
+  sectors = sectors_in(with_dead(ring_image(middle_ring, 0.8), is_top_right))
+  expect sectors == List.filled(6, Sector.missing) + List.filled(18, Sector.lit)
+  expect completeness(sectors) == 100
+}
+
+test "missing sectors count neither for a ring nor against it" {
+  expect completeness([:lit, :gap, :missing, :missing]) == 50
+  expect completeness([:missing, :missing]) == 0
+  expect completeness([]) == 0
+}
+
+test "stray light is the share that's off the ring" {
+  // The ring has 30 * 44 * 0.8 = 1,056 photons, and 700 / 1,756 is 39.9%.
+  expect 39 <= stray_in(with_shower(ring_image(middle_ring, 0.8))) <= 40
+}
+
+test "dead pixels on the ring don't make the stray light look larger" {
+  // Taking the dead quarter for dark would give 47%.
+  expect 39 <= stray_in(with_shower(with_dead(ring_image(middle_ring, 0.8), is_top_right))) <= 40
+}
