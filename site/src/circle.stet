@@ -68,7 +68,10 @@ fn least_squares(hits: [Hit]) -> Circle? {
   if determinant < 1e-6 { return none }
   shift = Point { x: pull.x * yy - pull.y * xy, y: pull.y * xx - pull.x * xy } / determinant
   center = middle + shift
-  radius = mean(hits, it => (it - center).length())
+
+  // A blurred ring has more pixels outside its line than inside. Their plain mean distance would
+  // make it too large, and so too dim for its size, where the harmonic mean doesn't.
+  radius = 1.0 / mean(hits, it => 1.0 / (it - center).length())
   if least_radius <= radius <= most_radius { Circle { center, radius } } else { none }
 }
 

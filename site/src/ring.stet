@@ -22,11 +22,13 @@ pub type Permille = Int where 0 <= it <= 9999
 // photon, and `is_kept` says whether cleaning kept it.
 pub data Sample { sector: Int, reading: Reading, expected: Size, is_kept: Bool }
 
+// The photons that perfect mirrors would put in a pixel right on a ring's line.
+pub fn peak_light() -> F64 { photons_per_length * camera.row_height / (blur * tau.sqrt()) }
+
 // The photons that perfect mirrors would put in the pixel at this point.
 pub fn ideal_light(circle: Circle, point: Point) -> F64 {
   deviations = circle.distance_to(point) / blur
-  peak = photons_per_length * camera.row_height / (blur * tau.sqrt())
-  peak * (-deviations * deviations / 2.0).exp()
+  peak_light() * (-deviations * deviations / 2.0).exp()
 }
 
 // The pixels along a circle. Light that fell past the camera's edge is lost, so a ring that's cut

@@ -59,45 +59,59 @@ pub fn expose(edit rng: Rng, cause: Cause, efficiency: F64, dead: Set<camera.Cel
   image
 }
 
+// Each cause runs from mild to glaring, so some flashes are close calls.
 fn make_sources(edit rng: Rng, cause: Cause) -> List<Source> {
-  muon = make_muon(edit rng, 0.0, 4.0)
-  ring = muon.circle
+  muon = make_muon(edit rng)
+  Circle { center, radius } = muon.circle
+  anywhere = between(edit rng, 0.0, tau)
   match cause {
-    :whole => [:muon(muon)]
-    :arc => [:muon(Muon { ..muon, spread: between(edit rng, 0.45, 0.75) * pi })]
-    :clipped => [:muon(make_muon(edit rng, 9.5, 11.0))]
-    :shower_beside => {
-      // It lies toward the camera's middle, where there's room for it.
-      angle = ring.center.angle() + pi + between(edit rng, -1.0, 1.0)
-      distance = if rng.chance(0.4) { 2.0 } else { ring.radius + 3.0 }
-      [:muon(muon), :shower(make_shower(edit rng, ring.center + Point.polar(distance, angle)))]
+    :whole if rng.chance(0.6) => [:muon(muon)]
+    :whole => [:muon(muon), shower_beside(edit rng, muon.circle, between(edit rng, 4.0, 6.5))]
+    :arc => [:muon(Muon { ..muon, spread: between(edit rng, 0.5, 0.92) * pi })]
+    :clipped => {
+      distance = F64(camera.reach) - radius + between(edit rng, 0.0, 2.5)
+      [:muon(muon.moved_to(Point.polar(distance, anywhere)))]
     }
+    :shower_beside => [
+      :muon(muon),
+      shower_beside(edit rng, muon.circle, between(edit rng, 14.0, 40.0)),
+    ]
     :shower_on_top => {
-      angle = between(edit rng, 0.0, tau)
-      shower = make_shower(edit rng, ring.center + Point.polar(ring.radius, angle))
-      [:muon(muon), :shower(Shower { ..shower, heading: angle + between(edit rng, 0.8, 2.3) })]
+      heading = anywhere + between(edit rng, 0.8, 2.3)
+      peak = between(edit rng, 24.0, 40.0)
+      [
+        :muon(muon),
+        :shower(Shower { center: center + Point.polar(radius, anywhere), heading, peak }),
+      ]
     }
     :pair => {
-      center = ring.center + Point.polar(between(edit rng, 3.0, 5.5), between(edit rng, 0.0, tau))
-      [:muon(muon), :muon(Muon { ..muon, circle: Circle { ..ring, center } })]
+      apart = Point.polar(between(edit rng, 3.0, 5.5), anywhere)
+      [:muon(muon), :muon(muon.moved_to(center + apart))]
     }
   }
 }
 
-// The ring's center is from `nearest` to `furthest` pixels from the camera's.
-fn make_muon(edit rng: Rng, nearest: F64, furthest: F64) -> Muon {
-  center = Point.polar(between(edit rng, nearest, furthest), between(edit rng, 0.0, tau))
+fn make_muon(edit rng: Rng) -> Muon {
+  center = Point.polar(between(edit rng, 0.0, 4.0), between(edit rng, 0.0, tau))
   Muon {
     circle: Circle { center, radius: between(edit rng, 6.0, 7.7) },
     facing: between(edit rng, 0.0, tau),
-    lopsided: between(edit rng, 0.0, 0.3),
+    lopsided: between(edit rng, 0.0, 0.5),
     spread: none,
     strength: 1.0 + air_scatter * rng.normal(),
   }
 }
 
-fn make_shower(edit rng: Rng, center: Point) -> Shower {
-  Shower { center, heading: between(edit rng, 0.0, pi), peak: between(edit rng, 22.0, 40.0) }
+fn Muon.moved_to(self, center: Point) -> Muon {
+  Muon { ..self, circle: Circle { ..@circle, center } }
+}
+
+// The shower is inside the ring, or else outside it on the side that has the most room.
+fn shower_beside(edit rng: Rng, circle: Circle, peak: F64) -> Source {
+  angle = circle.center.angle() + pi + between(edit rng, -1.0, 1.0)
+  distance = if rng.chance(0.4) { 1.5 } else { circle.radius + 3.5 }
+  center = circle.center + Point.polar(distance, angle)
+  :shower(Shower { center, heading: between(edit rng, 0.0, pi), peak })
 }
 
 fn between(edit rng: Rng, low: F64, high: F64) -> F64 { low + (high - low) * rng.float() }

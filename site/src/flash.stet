@@ -1,0 +1,96 @@
+// Takes a flash from the camera through cleaning, the fit and the measurements.
+import ./camera { Cell, Image }
+import ./circle { Circle }
+import ./cleaning { Hit }
+import ./quality { Percent, Sector }
+import ./ring { Permille, Sample }
+import ./run { FlashId, Seed }
+import ./sky { Cause }
+
+pub const brightest_shade = 15
+
+// A usual pixel on the ring's line has this shade, which leaves room above it for a shower.
+const ring_shade = 10.0
+
+// A pixel's light compared with its own ring's. Since dim and bright rings get the same shades, the
+// picture doesn't give the efficiency away.
+pub type Shade = Int where 0 <= it <= brightest_shade
+
+pub type Look = dead | noise(Shade) | ring(Shade) | stray(Shade)
+pub data Pixel { cell: Cell, look: Look }
+
+// One sector of the ring. Its `strength` is 1 if it's as bright as the ring's usual lit sector.
+pub data Stretch { sector: Sector, strength: F64 }
+
+// What the student isn't told until they've given their verdict.
+pub data Findings { efficiency: Permille, cause: Cause }
+
+pub type Flash {
+  pub readonly seed: Seed,
+  pub readonly id: FlashId,
+  pub readonly pixels: List<Pixel>,
+  pub readonly circle: Circle,
+  pub readonly stretches: List<Stretch>,
+  pub readonly completeness: Percent,
+  pub readonly stray_light: Percent,
+  findings: Findings,
+}
+
+// This is the only way to a flash's findings.
+pub fn Flash.unseal(self) -> Findings { @findings }
+
+// Like a real telescope's trigger, this passes over any exposure that no circle can be fitted to.
+pub fn observe(seed: Seed, id: FlashId) -> Flash {
+  cause = sky.cause_of(seed, id)
+  efficiency = F64(run.mirrors(seed).efficiency(id.night)) / 1000.0
+  dead = run.dead_pixels(seed, id.night)
+  var rng = run.flash_rng(seed, id)
+  loop {
+    image = sky.expose(edit rng, cause, efficiency, dead)
+    if analyze(seed, id, cause, image) is some(flash) { return flash }
+  }
+}
+
+fn analyze(seed: Seed, id: FlashId, cause: Cause, image: Image) -> Flash? {
+  hits = cleaning.clean(image)
+  fitted = try circle.fit(hits)
+  samples = ring.samples_along(fitted, image, hits)
+  efficiency = try ring.efficiency(samples)
+  sectors = quality.by_sector(samples)
+  usual = try usual_efficiency(sectors)
+  stretches = sectors.map(it => Stretch {
+    sector: quality.sector(it),
+    strength: F64(ring.efficiency(it) else 0) / usual,
+  })
+
+  Flash {
+    seed,
+    id,
+    pixels: shade_pixels(image, hits, fitted, ring.peak_light() * usual / 1000.0),
+    circle: fitted,
+    stretches,
+    completeness: quality.completeness(stretches.map(it => it.sector)),
+    stray_light: quality.stray_light(fitted, hits, samples, efficiency),
+    findings: Findings { efficiency, cause },
+  }
+}
+
+// The median efficiency of the lit sectors, which neither a gap nor a shower moves much.
+fn usual_efficiency(sectors: [List<Sample>]) -> F64? {
+  lit = sectors.filter(it => quality.sector(it) == :lit)
+  readings = lit.filter_map(it => ring.efficiency(it)).filter(it => it > 0).sorted()
+  F64(try readings.get(readings.size / 2))
+}
+
+fn shade_pixels(image: Image, hits: [Hit], fitted: Circle, usual_light: F64) -> List<Pixel> {
+  kept = Set.of(hits.map(hit => hit.cell))
+  image.map((cell, reading) => {
+    :light(light) = reading else return Pixel { cell, look: :dead }
+
+    // The square root lets the noise show beside a ring that's twenty times as bright.
+    level = ring_shade * (F64(max(light, 0)) / usual_light).sqrt()
+    shade = level.round().to_int_clamped(0, brightest_shade)
+    if not kept.has(cell) { return Pixel { cell, look: :noise(shade) } }
+    Pixel { cell, look: if fitted.touches(cell.center()) { :ring(shade) } else { :stray(shade) } }
+  })
+}

@@ -1,0 +1,98 @@
+import math
+import ./drawn { middle_ring, ring_image, with_dead }
+import ./point
+
+const first = FlashId { night: 1, number: 1 }
+
+// The 600 flashes of three runs.
+fn survey() -> List<Flash> {
+  var flashes = List<Flash>()
+  for seed in [u32(1), 2, 3] {
+    for night in run.nights() {
+      for number in 1..=run.flashes_per_night {
+        flashes.push(observe(seed, FlashId { night, number }))
+      }
+    }
+  }
+
+  flashes
+}
+
+// How far a flash's reading is from the truth, in tenths of a point.
+fn Flash.error(self) -> Int {
+  @findings.efficiency - run.mirrors(@seed).efficiency(@id.night)
+}
+
+fn Flash.follows_advice(self) -> Bool {
+  @completeness >= quality.least_completeness and @stray_light <= quality.most_stray_light
+}
+
+fn mean_error(flashes: [Flash]) -> Int { flashes.sum(it => it.error()) / flashes.size }
+
+fn analyzed(image: Image) -> Flash {
+  analyze(0, first, :whole, image) else panic("no circle fits")
+}
+
+test "whole rings read true, scatter by three points, and nearly all pass the advice" {
+  whole = survey().filter(it => it.findings.cause == :whole)
+  expect mean_error(whole).abs() <= 4
+  expect 27 <= (whole.sum(it => it.error().pow(2)) / whole.size).isqrt() <= 33
+  expect whole.count(it => it.follows_advice()) >= whole.size * 97 / 100
+}
+
+test "whole rings read true where dead pixels hide a sector" {
+  crossed = survey().filter(flash => {
+    flash.findings.cause == :whole and flash.stretches.any(it => it.sector == :missing)
+  })
+
+  expect crossed.size >= 30
+  expect mean_error(crossed).abs() <= 10
+}
+
+test "incomplete rings read low, and light on a ring makes it read high" {
+  flashes = survey()
+  for cause in [Cause.arc, :clipped] {
+    expect mean_error(flashes.filter(it => it.findings.cause == cause)) < -200
+  }
+
+  for cause in [Cause.shower_on_top, :pair] {
+    expect mean_error(flashes.filter(it => it.findings.cause == cause)) > 100
+  }
+}
+
+test "a flawed flash that passes the advice still shows a bump or a dip" {
+  for flash in survey() {
+    if flash.findings.cause != :whole and flash.follows_advice() {
+      expect flash.stretches.any(it => it.strength > 1.6 or it.sector == :gap)
+    }
+  }
+}
+
+test "a flash is the same whenever it's made" (seed: Seed, id: FlashId) {
+  flash = observe(seed, id)
+  expect flash == observe(seed, id)
+  expect flash.seed == seed and flash.id == id
+}
+
+test "a dim ring and a bright one look alike, though they read differently" {
+  dim = analyzed(ring_image(middle_ring, 0.6))
+  bright = analyzed(ring_image(middle_ring, 1.2))
+  expect bright.findings.efficiency - dim.findings.efficiency > 580
+  for index, pixel in dim.pixels {
+    if pixel.look is :ring(shade) {
+      expect bright.pixels[index].look is :ring(other) and (other - shade).abs() <= 1
+    }
+  }
+
+  expect (dim.stretches + bright.stretches).all(it => (it.strength - 1.0).abs() < 0.1)
+}
+
+test "a patch of dead pixels on a ring changes none of its figures" {
+  hour = F64(each(0..12))
+  patch = point.Point.polar(7.0, hour * math.tau / 12.0)
+  flash = analyzed(with_dead(ring_image(middle_ring, 0.8), it => (it - patch).length() < 2.2))
+  expect flash.pixels.count(it => it.look == :dead) >= 14
+  expect flash.circle.center.length() < 0.05 and (flash.circle.radius - 7.0).abs() < 0.05
+  expect flash.completeness == 100 and flash.stray_light == 0
+  expect (flash.findings.efficiency - 800).abs() <= 10
+}
