@@ -1,0 +1,109 @@
+// The student's verdicts on one run. Everything on the chart is worked out from these.
+import json { Json }
+import ./estimate { Estimate }
+import ./flash { Flash }
+import ./quality { Percent }
+import ./ring { Permille }
+import ./run { FlashId, Night, Seed }
+import ./sky { Cause }
+
+pub type Verdict = accepted | rejected
+pub Verdict is Json
+
+pub data Entry is Json {
+  id: FlashId,
+  verdict: Verdict,
+  completeness: Percent,
+  stray_light: Percent,
+  efficiency: Permille,
+  cause: Cause,
+}
+
+pub fn Entry.is_good_call(self) -> Bool { (@verdict == :accepted) == (@cause == :whole) }
+
+pub type Logbook {
+  pub readonly seed: Seed,
+  pub readonly entries: List<Entry> = [],
+  pub readonly is_finished: Bool = false,
+}
+  // No flash is in the logbook twice.
+  // allow(slow-guard): A run has only 200 flashes.
+  claim every later in 0..@entries.size {
+    every earlier in 0..later { @entries[earlier].id != @entries[later].id }
+  }
+  // A verdict is final, so nobody can change one after seeing its effect.
+  claim every method {
+    old @entries.size <= @entries.size and @entries[..old @entries.size] == old @entries
+  }
+
+pub Logbook is Json
+
+pub fn Logbook.new(seed: Seed) -> Logbook { Logbook { seed } }
+
+pub fn Logbook.has_judged(self, id: FlashId) -> Bool { @entries.any(entry => entry.id == id) }
+
+// Records a verdict, and unseals the flash's reading with it. This returns false if the flash has a
+// verdict already, if it's from another run, or if this run is finished.
+pub fn Logbook.judge(edit self, flash: Flash, verdict: Verdict) -> Bool {
+  claim result == (flash.seed == @seed and not @is_finished and not old @has_judged(flash.id))
+  claim if not result { identical(self, old self) }
+  claim if result {
+    @entries.size == old @entries.size + 1
+      and @entries.last() is some(entry)
+      and entry.id == flash.id
+      and entry.verdict == verdict
+  }
+
+  // An accepted ring adds one reading to its own night. Nothing else changes any night's readings.
+  claim every night: Night {
+    spec is_added = result and verdict == :accepted and night == flash.id.night
+    @readings(night)
+      == old @readings(night) + if is_added { [flash.unseal().efficiency] } else { [] }
+  }
+
+  if flash.seed != @seed or @is_finished or @has_judged(flash.id) { return false }
+  findings = flash.unseal()
+  @entries.push(Entry {
+    id: flash.id,
+    verdict,
+    completeness: flash.completeness,
+    stray_light: flash.stray_light,
+    efficiency: findings.efficiency,
+    cause: findings.cause,
+  })
+
+  true
+}
+
+pub fn Logbook.finish(edit self) { @is_finished = true }
+
+// What the night's accepted rings read.
+pub fn Logbook.readings(self, night: Night) -> List<Permille> { accepted_readings(@entries, night) }
+
+fn accepted_readings(entries: [Entry], night: Night) -> List<Permille> {
+  entries.filter(it => it.id.night == night and it.verdict == :accepted).map(it => it.efficiency)
+}
+
+pub fn Logbook.estimate(self, night: Night) -> Estimate? {
+  claim (result is none)
+    == (@entries.count(it => it.id.night == night and it.verdict == :accepted) < 3)
+
+  estimate.from_readings(@readings(night))
+}
+
+// What a verdict did to its night when it was given. `rings` is how many were accepted by then.
+pub data Effect { entry: Entry, rings: Int, before: Estimate?, after: Estimate? }
+
+pub fn Logbook.effect_of(self, id: FlashId) -> Effect? {
+  claim (result is none) == not @has_judged(id)
+  claim if result is some(effect) { effect.entry.id == id }
+
+  at = try @entries.find_where(entry => entry.id == id)
+  readings = accepted_readings(@entries[..at + 1], id.night)
+  Effect {
+    entry: @entries[at],
+    rings: readings.size,
+    before: estimate.from_readings(accepted_readings(@entries[..at], id.night)),
+    after: estimate.from_readings(readings),
+  }
+}

@@ -1,0 +1,39 @@
+// Logbooks with readings that a test chooses.
+import json
+import ./logbook { Entry, Logbook, Verdict }
+import ./ring { Permille }
+import ./run { FlashId, Night }
+
+pub const seed = 7
+
+pub data Line { night: Night, verdict: Verdict, efficiency: Permille }
+
+pub fn accepted(night: Night, readings: [Permille]) -> List<Line> {
+  readings.map(efficiency => Line { night, verdict: :accepted, efficiency })
+}
+
+pub fn rejected(night: Night, count: Size) -> List<Line> {
+  List.filled(count, Line { night, verdict: :rejected, efficiency: 300 })
+}
+
+// Each night's lines become its flashes in order, up to the twenty that it has.
+pub fn logbook_text(lines: [Line]) -> Text {
+  var entries = List<Entry>()
+  for line in lines {
+    number = run.FlashNumber.of(entries.count(it => it.id.night == line.night) + 1) else continue
+    entries.push(Entry {
+      id: FlashId { night: line.night, number },
+      verdict: line.verdict,
+      completeness: 100,
+      stray_light: 0,
+      efficiency: line.efficiency,
+      cause: :whole,
+    })
+  }
+
+  "\{\"seed\":{seed},\"entries\":{json.encode(entries)}}"
+}
+
+pub fn logbook_of(lines: [Line]) -> Logbook {
+  json.try_decode<Logbook>(logbook_text(lines)) else panic("the logbook can't be read")
+}
