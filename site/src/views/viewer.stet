@@ -1,0 +1,46 @@
+// The camera's picture, with buttons that show each stage of the analysis.
+import ../camera
+import ../flash { Flash }
+import ../run
+import ./picture { Picture, Stage }
+
+// Give this a key for each flash, so that each one develops from its raw image.
+pub view Viewer(flash: Flash) {
+  var stage = Stage.raw
+  var has_chosen = false
+
+  task develop {
+    run while not @has_chosen
+
+    await sleep(400ms)
+    @stage = :cleaned
+    await sleep(300ms)
+    @stage = :fitted
+  }
+
+  fn choose(chosen: Stage) {
+    @has_chosen = true
+    @stage = chosen
+  }
+
+  <div class="viewer">
+    <header>
+      <hgroup>
+        <h2>"Night {flash.id.night}, flash {flash.id.number}"</h2>
+        <p>"Ring radius {(flash.circle.radius * camera.degrees_per_pixel).to_fixed(2)}°"</p>
+      </hgroup>
+      <div class="segmented" role="group" aria-label="Stage of the analysis">
+        for choice in Stage.all {
+          <button aria-pressed={choice == @stage} on.click={choose(choice)}>{choice.label}</button>
+        }
+      </div>
+    </header>
+    <Picture flash={flash} stage={@stage}/>
+    <ul class="key" aria-label="Key to the picture">
+      <li class="on-ring">"Ring light"</li>
+      <li class="stray">"Stray light"</li>
+      <li class="gap">"Gap in the ring"</li>
+      <li class="dead">"Dead pixel (missing, not dark)"</li>
+    </ul>
+  </div>
+}
