@@ -4,16 +4,8 @@
 @palette { color: #3fb4f5; gray: cool }
 
 :root {
-  color-scheme: dark;
   --radius: 0.6rem;
   --font-heading: "Iowan Old Style", "Palatino Linotype", Palatino, Georgia, "Liberation Serif", serif;
-
-  --background: #070a18;
-  --card: #0d1226;
-  --popover: #141b36;
-  --border: #232b4d;
-  --muted: #182040;
-  --muted-foreground: #9ba7c9;
 
   --ring-light: #55c8f7;
   --stray-light: #f8a23f;
@@ -24,13 +16,29 @@
   --sand: #ecc98f;
 }
 
+/* The page is always a night sky, whatever the device prefers. */
+:root:has(.dark) {
+  --background: #070a18;
+  --card: #0d1226;
+  --popover: #141b36;
+  --muted: #182040;
+  --secondary: #1b2347;
+  --accent: #252f5c;
+  --border: #232b4d;
+  --muted-foreground: #a3aed0;
+}
+
 .page { max-width: 84rem; margin-inline: auto; padding: 0 1.25rem 2rem; }
 
 .panel { min-width: 0; padding: 1rem 1.25rem; border: 1px solid var(--border); border-radius: 0.9rem; background: var(--card); }
 
-h2 { margin: 0; font-size: 1.3rem; }
+h2 { margin: 0; font-family: var(--font-heading); font-size: 1.35rem; }
+h3 { margin: 0; color: var(--muted-foreground); font-size: 0.85rem; font-weight: 500; }
 hgroup p { margin: 0; color: var(--muted-foreground); font-size: 0.875rem; }
 
 /* The key under a picture or a chart. */
 .key { display: flex; flex-wrap: wrap; justify-content: center; gap: 0.2rem 1rem; margin: 0; padding: 0; list-style: none; color: var(--muted-foreground); font-size: 0.8rem; }
 .key li { display: flex; align-items: center; gap: 0.35rem; margin: 0; }
+
+.workbench { display: grid; grid-template-columns: minmax(0, 5fr) minmax(0, 6fr); gap: 1rem; }
+.workbench > .camera { grid-row: span 2; }

@@ -1,12 +1,22 @@
+import ./desk
 import ./flash
-import ./run { FlashId }
+import ./logbook
+import ./views/judging { Judging }
 import ./views/viewer { Viewer }
+
+// Nothing on the page can get at a flash's reading except by recording a verdict on it.
+claim never uses flash.Flash.unseal except [logbook.Logbook.judge]
 
 view Page() {
   <main class="page dark">
     <h1>"Good Ring or Bad"</h1>
-    <section class="panel">
-      <Viewer flash={flash.observe(7, FlashId { night: 1, number: 1 })}/>
-    </section>
+    <div class="workbench">
+      if desk.shown is some(shown) {
+        <section class="panel camera" aria-label="Camera">
+          <Viewer key={(shown.seed, shown.id)} flash={shown}/>
+        </section>
+        <section class="panel" aria-label="Verdict"><Judging flash={shown}/></section>
+      }
+    </div>
   </main>
 }

@@ -1,12 +1,7 @@
 import random
-import ./written { Line, accepted, logbook_of, rejected }
+import ./written { accepted, logbook_of, rejected, steady_nights }
 import ./flash
 import ./sky
-
-// Three rings that agree on every night, which gives each an error of 1.7 points.
-fn steady_nights() -> List<Line> {
-  run.nights().flat_map(night => accepted(night, [800, 800, 800]))
-}
 
 test "the queue stays with a night until it has an estimate" {
   expect next(logbook_of([])) == FlashId { night: 1, number: 1 }

@@ -16,6 +16,11 @@ pub fn rejected(night: Night, count: Size) -> List<Line> {
   List.filled(count, Line { night, verdict: :rejected, efficiency: 300 })
 }
 
+// Three rings that agree on every night, which gives each an error of 1.7 points.
+pub fn steady_nights() -> List<Line> {
+  run.nights().flat_map(night => accepted(night, [800, 800, 800]))
+}
+
 // Each night's lines become its flashes in order, up to the twenty that it has.
 pub fn logbook_text(lines: [Line]) -> Text {
   var entries = List<Entry>()

@@ -1,0 +1,33 @@
+// The page's state: the saved logbook, and which flash is on the screen.
+import storage
+import ./flash
+import ./logbook { Logbook, Verdict }
+import ./queue
+import ./run { FlashId, Seed }
+
+// This is the run that someone gets if they have none saved.
+var first_seed = new_seed()
+
+// The flash that has just been judged, which stays up so that its effect can be read.
+var just_judged: FlashId? = none
+
+live saved = storage.slot("logbook", Logbook(@first_seed), on.outside_change: @just_judged = none)
+
+pub live book = @saved.value
+pub live effect = if @just_judged is some(id) { @book.effect_of(id) } else { none }
+
+// These two are kept apart from the logbook, so that a verdict doesn't make the flash again.
+live seed = @book.seed
+live shown_id = if @effect is some(found) { some(found.entry.id) } else { queue.next(@book) }
+
+// This is none once the run is over.
+pub live shown = @shown_id.map(id => flash.observe(@seed, id))
+
+fn new_seed() -> Seed { u32(Random.below(1_000_000_000)) }
+
+pub fn judge(verdict: Verdict) {
+  judged = @shown else return
+  if @saved.change(it => it.judge(judged, verdict)) { @just_judged = judged.id }
+}
+
+pub fn show_next() { @just_judged = none }

@@ -1,0 +1,142 @@
+import test_tabs { css, open_tab, wait }
+import ../visits { heading, open_with, text_of, work_through }
+import ../written { accepted, rejected, steady_nights }
+
+with test_tabs
+
+test "a flash's figures are shown, and marked where they miss the advice" {
+  tab = open_with([])
+  expect text_of(tab, ".camera hgroup") == "Night 1, flash 1 Ring radius 0.97°"
+  expect text_of(tab, ".gauge strong") == "75% | 1%"
+  expect text_of(tab, ".gauge.poor h3") == "Completeness"
+  expect tab.count(css(".bar.gap")) == 6 and tab.count(css(".camera .sector.gap")) == 6
+  work_through(tab, ["Reject"])
+  expect text_of(tab, ".gauge strong") == "100% | 26%"
+  expect text_of(tab, ".gauge.poor h3") == "Stray light"
+}
+
+test "a sector under dead pixels is drawn as missing, and the ring is still complete" {
+  tab = open_with(rejected(1, 4))
+  expect tab.count(css(".bar.missing")) == 1 and tab.count(css(".bar.gap")) == 0
+  expect tab.count(css(".camera .sector.missing")) == 1
+  expect text_of(tab, ".gauge strong") == "100% | 0%"
+}
+
+test "a ring's reading is nowhere on the page or in storage until it's judged" {
+  tab = open_with(rejected(1, 2))
+  for stage in ["Raw", "Cleaned", "Fitted"] {
+    tab.click(stage)
+    expect not tab.screen().contains("84.5") and tab.is_visible(css(".sealed"))
+  }
+
+  expect not (tab.stored(:local, "logbook") else "").contains("845")
+  tab.click(each("Accept", "Reject"))
+  expect text_of(tab, ".reading") == "84.5%" and not tab.is_visible(css(".sealed"))
+  expect (tab.stored(:local, "logbook") else "").contains("845")
+  tab.click("Next flash")
+  expect tab.is_visible(css(".sealed")) and tab.count(css(".reading")) == 0
+}
+
+test "the third accepted ring gives a night its estimate, and the queue moves on" {
+  tab = open_with([])
+  tab.click("Reject")
+  expect text_of(tab, ".effect") == "Night 1 has 0 of the 3 rings that it needs."
+  tab.click("Next flash")
+  work_through(tab, ["Reject", "Accept"])
+  tab.click("Accept")
+  expect text_of(tab, ".effect") == "Night 1 has 2 of the 3 rings that it needs."
+  tab.click("Next flash")
+  tab.click("Accept")
+
+  // 84.5, 81.5 and 75.6 have a standard deviation of 4.53, and 4.53 / √3 is 2.6.
+  expect text_of(tab, ".effect") == "Night 1 gets its first estimate, 80.5 ± 2.6%."
+  expect heading(tab) == "Night 1, flash 5"
+  tab.click("Next flash")
+  expect heading(tab) == "Night 2, flash 1"
+}
+
+test "accepting a ring moves its night" {
+  tab = open_with(steady_nights())
+  tab.click("Accept")
+  expect text_of(tab, ".outcome h3") == "Accepted. This ring reads"
+  expect text_of(tab, ".effect") == "Night 1 goes from 80.0 ± 1.7% to 80.4 ± 1.5%."
+  expect text_of(tab, ".cause b") == "Good call."
+}
+
+test "rejecting a ring leaves its night as it was" {
+  tab = open_with(steady_nights())
+  tab.click("Reject")
+  expect text_of(tab, ".outcome h3") == "Rejected. This ring reads"
+  expect text_of(tab, ".effect") == "Night 1 stays at 80.0 ± 1.7%."
+  expect text_of(tab, ".cause b") == "That was a good ring."
+}
+
+test "accepting a bad ring says what was wrong with it" {
+  tab = open_with([])
+  tab.click("Accept")
+  expect text_of(tab, ".cause.mistaken")
+    == "That was a bad ring. Part of the ring fell past the camera's edge. That reads too dim."
+}
+
+test "double clicks judge one flash, and skip none" {
+  tab = open_with([])
+  expect tab.is_disabled("Next flash")
+  tab.double_click("Accept")
+  expect tab.is_disabled("Accept") and tab.is_disabled("Reject")
+  tab.double_click("Next flash")
+  expect heading(tab) == "Night 1, flash 2" and tab.is_visible(css(".sealed"))
+}
+
+test "the focus moves to Next after a verdict, and then to where Enter judges nothing" {
+  tab = open_with([])
+  tab.click("Accept")
+  expect tab.is_focused("Next flash")
+  tab.press("enter")
+  tab.press("enter")
+  expect heading(tab) == "Night 1, flash 2" and tab.is_visible(css(".sealed"))
+  tab.press("tab")
+  expect tab.is_focused("Reject")
+}
+
+test "a verdict doesn't develop the picture again, but the next flash does" {
+  tab = open_with([])
+  wait(1s)
+  tab.click("Accept")
+  expect tab.count(css(".camera .fitted")) == 1
+  tab.click("Next flash")
+  expect tab.count(css(".camera .raw")) == 1
+}
+
+test "a reload after a verdict gives no second try at that flash" {
+  tab = open_tab("/")
+  tab.click("Accept")
+  tab.reload()
+  expect heading(tab) == "Night 1, flash 2"
+}
+
+test "two tabs take turns at one queue" {
+  one = open_with([])
+  other = open_tab("/")
+  one.click("Accept")
+  expect heading(other) == "Night 1, flash 2"
+  other.click("Accept")
+  expect text_of(other, ".effect") == "Night 1 has 2 of the 3 rings that it needs."
+  expect heading(one) == "Night 1, flash 3"
+}
+
+test "a tab that missed another's verdict can't count that ring again" {
+  tab = open_with([])
+  tab.store(:local, "logbook", written.logbook_text(accepted(1, [585])), is_heard: false)
+  tab.click("Accept")
+  expect heading(tab) == "Night 1, flash 2"
+  tab.click("Reject")
+  expect text_of(tab, ".effect") == "Night 1 has 1 of the 3 rings that it needs."
+}
+
+test "judging goes on when the browser's storage is full" {
+  tab = open_with([])
+  tab.set_storage_full(true)
+  work_through(tab, ["Accept"])
+  tab.click("Accept")
+  expect text_of(tab, ".effect") == "Night 1 has 2 of the 3 rings that it needs."
+}

@@ -1,0 +1,62 @@
+// The figures that a flash is judged by.
+import ../flash { Flash }
+import ../quality { Percent, least_completeness, most_stray_light }
+
+pub view Measures(flash: Flash) {
+  <div class="measures">
+    <Gauge
+      label="Completeness"
+      percent={flash.completeness}
+      advice="Aim for {least_completeness}% or more"
+      good={(least_completeness, 100)}
+    />
+    <Gauge
+      label="Stray light"
+      percent={flash.stray_light}
+      advice="Aim for {most_stray_light}% or less"
+      good={(0, most_stray_light)}
+    />
+    <Profile flash={flash}/>
+  </div>
+}
+
+view Gauge(label: Str, percent: Percent, advice: Str, good: (Int, Int)) {
+  (low, high) = good
+
+  <div class="gauge" class.poor={not (low <= percent <= high)}>
+    <h3>{label}</h3>
+    <strong>"{percent}%"</strong>
+    <div class="track" aria-hidden="true">
+      <div class="zone" style.left="{low}%" style.width="{high - low}%"></div>
+      <div class="needle" style.left="{percent}%"></div>
+    </div>
+    <small>{advice}</small>
+  </div>
+}
+
+// The ring unrolled, which shows a shower that's hiding on it as a bump.
+view Profile(flash: Flash) {
+  <div class="profile">
+    <h3>"Light around the ring"</h3>
+    <div class="bars" role="img" aria-label={describe(flash)}>
+      for index, stretch in flash.stretches key index {
+        <div
+          class="bar {stretch.sector.name}"
+          style.--strength={stretch.strength.round_to(2)}
+        ></div>
+      }
+    </div>
+    <div class="hours" aria-hidden="true">
+      for index, side in ["top", "right", "bottom", "left", "top"] key index {
+        <small>{side}</small>
+      }
+    </div>
+  </div>
+}
+
+fn describe(flash: Flash) -> Text {
+  gaps = flash.stretches.count(it => it.sector == :gap)
+  missing = flash.stretches.count(it => it.sector == :missing)
+  peak = flash.stretches.filter(it => it.sector == :lit).map(it => it.strength).max() else 0.0
+  "Sectors with a gap: {gaps}. Missing: {missing}. The brightest is {peak.to_fixed(1)} times the usual."
+}

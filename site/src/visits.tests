@@ -1,0 +1,26 @@
+// Steps that the page tests share. They all open the run whose seed is 7, where night 1 begins:
+//
+//     flash         1        2       3      4      5      6
+//     cause         clipped  shower  whole  whole  whole  arc
+//     reading       58.5     81.0    84.5   81.5   75.6   60.2
+import test_tabs { BrowserTab, css, open_blank_tab }
+import ./written { Line, logbook_text }
+
+pub fn open_with(lines: [Line]) -> BrowserTab {
+  tab = open_blank_tab()
+  tab.store(:local, "logbook", logbook_text(lines))
+  tab.visit("/")
+  tab
+}
+
+// Presses each verdict's button, and goes on to the next flash.
+pub fn work_through(tab: BrowserTab, verdicts: [Str]) {
+  for verdict in verdicts {
+    tab.click(verdict)
+    tab.click("Next flash")
+  }
+}
+
+pub fn text_of(tab: BrowserTab, selector: Str) -> Text { tab.texts(css(selector)).join(" | ") }
+
+pub fn heading(tab: BrowserTab) -> Text { text_of(tab, ".camera h2") }

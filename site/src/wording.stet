@@ -1,0 +1,48 @@
+// Puts figures and findings into words.
+import ./estimate { Estimate }
+import ./logbook { Effect, Entry, Verdict }
+import ./sky { Cause }
+
+pub fn points(tenths: Int) -> Text { (F64(tenths) / 10.0).to_fixed(1) }
+pub fn percent(tenths: Int) -> Text { "{points(tenths)}%" }
+
+pub fn with_error(found: Estimate) -> Text { "{points(found.efficiency)} ± {percent(found.error)}" }
+
+pub table verdict(given: Verdict) -> Str {
+  :accepted => "Accepted"
+  :rejected => "Rejected"
+}
+
+pub table cause_name(cause: Cause) -> Str {
+  :whole         => "Whole ring"
+  :arc           => "Broken arc"
+  :clipped       => "Cut off by the edge"
+  :shower_beside => "Shower nearby"
+  :shower_on_top => "Shower on the ring"
+  :pair          => "Two muons"
+}
+
+pub table cause_story(cause: Cause) -> Str {
+  :whole         => "One muon went through the dish, and its whole ring was caught."
+  :arc           => "The muon missed the dish, so only an arc was caught. That reads too dim."
+  :clipped       => "Part of the ring fell past the camera's edge. That reads too dim."
+  :shower_beside => "A shower of other particles came too, and its light may reach the ring."
+  :shower_on_top => "A shower landed on the ring and passed for its light. That reads too bright."
+  :pair          => "Two muons' rings cross, and their light adds up. That reads too bright."
+}
+
+pub fn call(entry: Entry) -> Str {
+  if entry.is_good_call() { return "Good call." }
+  if entry.verdict == :accepted { "That was a bad ring." } else { "That was a good ring." }
+}
+
+pub fn effect(found: Effect) -> Text {
+  night = "Night {found.entry.id.night}"
+  match (found.entry.verdict, found.before, found.after) {
+    (_, _, none) => "{night} has {found.rings} of the {estimate.fewest_rings} rings that it needs."
+    (:rejected, _, some(after)) => "{night} stays at {with_error(after)}."
+    (:accepted, none, some(after)) => "{night} gets its first estimate, {with_error(after)}."
+    (:accepted, some(before), some(after)) =>
+      "{night} goes from {with_error(before)} to {with_error(after)}."
+  }
+}
