@@ -40,5 +40,5 @@ hgroup p { margin: 0; color: var(--muted-foreground); font-size: 0.875rem; }
 .key { display: flex; flex-wrap: wrap; justify-content: center; gap: 0.2rem 1rem; margin: 0; padding: 0; list-style: none; color: var(--muted-foreground); font-size: 0.8rem; }
 .key li { display: flex; align-items: center; gap: 0.35rem; margin: 0; }
 
-.workbench { display: grid; grid-template-columns: minmax(0, 5fr) minmax(0, 6fr); gap: 1rem; }
+.workbench { display: grid; grid-template-columns: minmax(0, 5fr) minmax(0, 6fr); grid-template-rows: auto 1fr; gap: 1rem; }
 .workbench > .camera { grid-row: span 2; }

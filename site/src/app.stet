@@ -1,7 +1,9 @@
+import widgets/tooltips
 import ./desk
 import ./flash
 import ./logbook
 import ./views/judging { Judging }
+import ./views/progress { Progress }
 import ./views/viewer { Viewer }
 
 // Nothing on the page can get at a flash's reading except by recording a verdict on it.
@@ -16,7 +18,9 @@ view Page() {
           <Viewer key={(shown.seed, shown.id)} flash={shown}/>
         </section>
         <section class="panel" aria-label="Verdict"><Judging flash={shown}/></section>
+        <section class="panel" aria-label="Chart"><Progress/></section>
       }
     </div>
+    <tooltips.Tooltips/>
   </main>
 }

@@ -2,6 +2,7 @@
 import storage
 import ./flash
 import ./logbook { Logbook, Verdict }
+import ./plot
 import ./queue
 import ./run { FlashId, Seed }
 
@@ -14,11 +15,13 @@ var just_judged: FlashId? = none
 live saved = storage.slot("logbook", Logbook(@first_seed), on.outside_change: @just_judged = none)
 
 pub live book = @saved.value
+pub live nights = plot.columns(@book)
+pub live waiting = queue.next(@book)
 pub live effect = if @just_judged is some(id) { @book.effect_of(id) } else { none }
 
 // These two are kept apart from the logbook, so that a verdict doesn't make the flash again.
 live seed = @book.seed
-live shown_id = if @effect is some(found) { some(found.entry.id) } else { queue.next(@book) }
+live shown_id = if @effect is some(found) { some(found.entry.id) } else { @waiting }
 
 // This is none once the run is over.
 pub live shown = @shown_id.map(id => flash.observe(@seed, id))

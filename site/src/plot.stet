@@ -1,0 +1,67 @@
+// What the nightly chart shows, and where.
+import ./estimate { Estimate }
+import ./logbook { Logbook }
+import ./queue
+import ./ring { Permille }
+import ./run { Night }
+
+// One night. `dots` are the readings behind its estimate, and `truth` is the real efficiency.
+pub data Column {
+  key night: Night,
+  judged: Int,
+  accepted: Int,
+  estimate: Estimate?,
+  dots: List<Permille>,
+  truth: Permille?,
+}
+
+pub fn columns(book: Logbook) -> List<Column> { run.nights().map(night => column(book, night)) }
+
+fn column(book: Logbook, night: Night) -> Column {
+  claim result.night == night and result.estimate == book.estimate(night)
+
+  // A dot or two would pass for an estimate, so a night with too few rings has nothing plotted.
+  claim if book.readings(night).size < 3 { result.estimate is none and result.dots.is_empty() }
+
+  // The truth would give away what a good ring should read, so it waits until judging is over.
+  claim (result.truth is none) == (queue.next(book) is not none)
+
+  readings = book.readings(night)
+  found = book.estimate(night)
+  Column {
+    night,
+    judged: book.entries.count(entry => entry.id.night == night),
+    accepted: readings.size,
+    estimate: found,
+    dots: if found is none { [] } else { readings },
+    truth: if queue.next(book) is none { run.mirrors(book.seed).efficiency(night) } else { none },
+  }
+}
+
+pub fn Column.is_settled(self) -> Bool { @estimate?.is_settled() else false }
+
+// The range of efficiencies that the chart covers, in tenths of a percent.
+pub data Axis { low: Int, high: Int }
+
+// The axis runs from 60% to 100%, and grows to hold every error bar. It doesn't grow for a dot,
+// since one wild ring would then flatten the rest.
+pub fn axis(nights: [Column]) -> Axis {
+  var low = 600, high = 1000
+  for night in nights {
+    found = night.estimate else continue
+    low = min(low, found.efficiency - found.error)
+    high = max(high, found.efficiency + found.error)
+  }
+
+  Axis { low: low.floor_div(100) * 100, high: high.ceil_div(100) * 100 }
+}
+
+// How far up the chart an efficiency is, as a percentage. One that's off the axis is at its end.
+pub fn Axis.height_of(self, efficiency: Int) -> F64 {
+  (100.0 * F64(efficiency.clamp(@low, @high) - @low) / F64(@high - @low)).round_to(2)
+}
+
+pub fn Axis.ticks(self) -> List<Int> {
+  step = 100 * (@high - @low).ceil_div(600)
+  List.filled_by((@high - @low) / step + 1, index => @low + index * step)
+}

@@ -1,0 +1,88 @@
+// The mirrors' efficiency, night by night. It's built of boxes and not SVG, so that its text keeps
+// its size on a narrow screen.
+import ../estimate { Estimate, fewest_rings }
+import ../plot { Axis, Column }
+import ../run { Night }
+import ../wording
+
+// `favored` is the night that the queue is on.
+pub view Chart(nights: [Column], favored: Night?) {
+  axis = plot.axis(nights)
+
+  <div class="chart">
+    <div class="grid" aria-hidden="true">
+      for tick in axis.ticks() {
+        <div class="tick" style.bottom="{axis.height_of(tick)}%"><span>"{tick / 10}%"</span></div>
+      }
+    </div>
+    <ol class="nights" aria-label="Efficiency by night">
+      for night in nights {
+        <li class.favored={night.night == favored} class.settled={night.is_settled()}>
+          <div class="marks" role="img" aria-label={describe(night)} data-tip={describe(night)}>
+            <Marks night={night} axis={axis}/>
+          </div>
+          <div class="night" aria-hidden="true">"{night.night}"</div>
+        </li>
+      }
+    </ol>
+  </div>
+}
+
+view Marks(night: Column, axis: Axis) {
+  if night.truth is some(truth) {
+    <div class="truth" style.bottom="{axis.height_of(truth)}%"></div>
+  }
+  for index, dot in night.dots key index {
+    <div
+      class="dot"
+      class.above={dot > axis.high}
+      class.below={dot < axis.low}
+      style.bottom="{axis.height_of(dot)}%"
+    ></div>
+  }
+  match night.estimate {
+    some(found) => <Result found={found} axis={axis}/>
+    none => <Waiting accepted={night.accepted}/>
+  }
+}
+
+view Result(found: Estimate, axis: Axis) {
+  bottom = axis.height_of(found.efficiency - found.error)
+  top = axis.height_of(found.efficiency + found.error)
+
+  <div class="error-bar" style.bottom="{bottom}%" style.top="{100.0 - top}%"></div>
+  <div class="mean" style.bottom="{axis.height_of(found.efficiency)}%"></div>
+  <div class="figure">
+    <b>{wording.points(found.efficiency)}</b>
+    <small>"±{wording.points(found.error)}"</small>
+  </div>
+}
+
+// These sit under the axis, so that they can't be read as an efficiency.
+view Waiting(accepted: Int) {
+  <div class="figure waiting">
+    <div class="pips">
+      for index in 0..fewest_rings { <i class.filled={index < accepted}></i> }
+    </div>
+    <small>"{accepted} of {fewest_rings}"</small>
+  </div>
+}
+
+fn describe(night: Column) -> Text {
+  result = match night.estimate {
+    some(found) => "{wording.with_error(found)} from {night.accepted} rings"
+    none => "no estimate, with {night.accepted} of {fewest_rings} rings"
+  }
+
+  truth = if night.truth is some(real) { ", and really {wording.percent(real)}" } else { "" }
+  "Night {night.night}: {result}{truth}"
+}
+
+pub view ChartKey(shows_truth: Bool) {
+  <ul class="key" aria-label="Key to the chart">
+    <li><i class="sample settled"></i>"Settled"</li>
+    <li><i class="sample"></i>"Still uncertain"</li>
+    <li><i class="sample one-ring"></i>"One accepted ring"</li>
+    if shows_truth { <li><i class="sample real"></i>"The real efficiency"</li> }
+  </ul>
+}
