@@ -42,3 +42,4 @@ hgroup p { margin: 0; color: var(--muted-foreground); font-size: 0.875rem; }
 
 .workbench { display: grid; grid-template-columns: minmax(0, 5fr) minmax(0, 6fr); grid-template-rows: auto 1fr; gap: 1rem; }
 .workbench > .camera { grid-row: span 2; }
+.workbench.over { grid-template-rows: auto; }

@@ -1,4 +1,7 @@
+import widgets/dialog
 import widgets/tooltips
+import ./views/ending { Ending }
+import ./views/masthead { Masthead }
 import ./desk
 import ./flash
 import ./logbook
@@ -9,18 +12,31 @@ import ./views/viewer { Viewer }
 // Nothing on the page can get at a flash's reading except by recording a verdict on it.
 claim never uses flash.Flash.unseal except [logbook.Logbook.judge]
 
+// A run is never ended early or erased without a yes.
+claim before desk.finish(_) { dialog.confirm returned true }
+claim before desk.start_over(_) { dialog.confirm returned true }
+
 view Page() {
-  <main class="page dark">
-    <h1>"Good Ring or Bad"</h1>
-    <div class="workbench">
-      if desk.shown is some(shown) {
-        <section class="panel camera" aria-label="Camera">
-          <Viewer key={(shown.seed, shown.id)} flash={shown}/>
-        </section>
-        <section class="panel" aria-label="Verdict"><Judging flash={shown}/></section>
-        <section class="panel" aria-label="Chart"><Progress/></section>
-      }
-    </div>
+  <div class="page dark">
+    <Masthead/>
+    <main>
+      <Workbench/>
+    </main>
     <tooltips.Tooltips/>
-  </main>
+    <dialog.ConfirmDialog/>
+  </div>
+}
+
+view Workbench() {
+  <div class="workbench" class.over={desk.shown is none}>
+    if desk.shown is some(shown) {
+      <section class="panel camera" aria-label="Camera">
+        <Viewer key={(shown.seed, shown.id)} flash={shown}/>
+      </section>
+      <section class="panel" aria-label="Verdict"><Judging flash={shown}/></section>
+    } else {
+      <section class="panel" aria-label="Results"><Ending/></section>
+    }
+    <section class="panel" aria-label="Chart"><Progress/></section>
+  </div>
 }

@@ -34,3 +34,14 @@ pub fn judge(verdict: Verdict) {
 }
 
 pub fn show_next() { @just_judged = none }
+
+pub fn finish(run_seed: Seed) {
+  @saved.change(it => if it.seed == run_seed { it.finish() })
+  @just_judged = none
+}
+
+pub fn start_over(run_seed: Seed) {
+  fresh = Logbook(new_seed())
+  @saved.change(it => if it.seed == run_seed { it = copy fresh })
+  @just_judged = none
+}

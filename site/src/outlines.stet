@@ -15,7 +15,7 @@ pub fn layers(pixels: [Pixel]) -> List<Layer> {
   paths.map((look, path) => Layer { look, path })
 }
 
-pub fn honeycomb() -> Text { camera.pixels().map(hexagon).join("") }
+pub fn hexagons(cells: [Cell]) -> Text { cells.map(hexagon).join("") }
 
 // It's a little smaller than its cell, which leaves a seam between the pixels.
 fn hexagon(cell: Cell) -> Text {

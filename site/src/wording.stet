@@ -8,6 +8,11 @@ pub fn percent(tenths: Int) -> Text { "{points(tenths)}%" }
 
 pub fn with_error(found: Estimate) -> Text { "{points(found.efficiency)} ± {percent(found.error)}" }
 
+pub fn change(tenths: Int) -> Text {
+  if tenths == 0 { return "stayed level" }
+  "{if tenths < 0 { "fell" } else { "rose" }} {points(tenths.abs())} points"
+}
+
 pub table verdict(given: Verdict) -> Str {
   :accepted => "Accepted"
   :rejected => "Rejected"

@@ -18,7 +18,13 @@ pub view Chart(nights: [Column], favored: Night?) {
     <ol class="nights" aria-label="Efficiency by night">
       for night in nights {
         <li class.favored={night.night == favored} class.settled={night.is_settled()}>
-          <div class="marks" role="img" aria-label={describe(night)} data-tip={describe(night)}>
+          <div
+            class="marks"
+            role="img"
+            aria-label={describe(night)}
+            data-tip={describe(night)}
+            data-tip-side="top"
+          >
             <Marks night={night} axis={axis}/>
           </div>
           <div class="night" aria-hidden="true">"{night.night}"</div>

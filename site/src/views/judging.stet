@@ -14,7 +14,11 @@ pub fn judge(verdict: Verdict) {
 
 pub fn show_next() {
   desk.show_next()
-  Window.focus("verdicts")
+  focus_work()
+}
+
+pub fn focus_work() {
+  Window.focus(if desk.shown is none { "ending" } else { "verdicts" })
 }
 
 // Next has a place of its own, so that a double click on it can't judge a flash unseen.
@@ -34,7 +38,8 @@ pub view Judging(flash: Flash) {
         <Icon name={icons.check}/>"Accept"
       </button>
       <button id="next" class.primary={is_judged} disabled={not is_judged} on.click={show_next()}>
-        "Next flash"<Icon name={icons.arrow_right}/>
+        if is_judged and desk.waiting is none { "See the results" } else { "Next flash" }
+        <Icon name={icons.arrow_right}/>
       </button>
     </div>
   </div>

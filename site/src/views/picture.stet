@@ -1,4 +1,5 @@
 // Draws a flash on the camera's honeycomb.
+import ../camera
 import ../flash { Flash }
 import ../outlines
 
@@ -16,7 +17,7 @@ pub view Picture(flash: Flash, stage: Stage = :fitted) {
     role="img"
     aria-label="A flash that's {flash.completeness}% complete, with {flash.stray_light}% stray light"
   >
-    <path class="honeycomb" d={outlines.honeycomb()}/>
+    <path class="honeycomb" d={outlines.hexagons(camera.pixels())}/>
     for index, layer in outlines.layers(flash.pixels) key index {
       match layer.look {
         :dead => <path class="dead" d={layer.path}/>

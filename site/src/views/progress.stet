@@ -16,7 +16,7 @@ pub view Progress() {
         <p class="reason">
           match nights.first_where(it => it.night == favored) {
             some(night) => "The queue favors night {night.night}, {reason_for(night)}."
-            none => "Every flash has been judged."
+            none => "The dashes show what the mirrors really did."
           }
         </p>
       </hgroup>

@@ -1,0 +1,46 @@
+// Sums up a run that's over, and compares it with what really happened.
+import ./logbook { Logbook }
+import ./plot { Column }
+import ./ring { Permille }
+import ./run { Night }
+
+pub data Tally { judged: Int, good_calls: Int, bad_accepted: Int, good_rejected: Int }
+
+pub fn tally(book: Logbook) -> Tally {
+  mistakes = book.entries.filter(entry => not entry.is_good_call())
+  Tally {
+    judged: book.entries.size,
+    good_calls: book.entries.size - mistakes.size,
+    bad_accepted: mistakes.count(entry => entry.verdict == :accepted),
+    good_rejected: mistakes.count(entry => entry.verdict == :rejected),
+  }
+}
+
+// A night that has an estimate, in a run whose truth is known.
+pub data Measured { night: Night, efficiency: Permille, truth: Permille }
+
+// The share of the light that the mirrors lost. Accepting bad rings can put a night above 100%.
+pub fn Measured.loss(self) -> Int { max(1000 - @efficiency, 0) }
+
+pub fn measured(nights: [Column]) -> List<Measured> {
+  nights.filter_map(it => Measured {
+    night: it.night,
+    efficiency: (try it.estimate).efficiency,
+    truth: try it.truth,
+  })
+}
+
+pub fn dimmest(nights: [Measured]) -> Measured? { nights.min_by(it => it.efficiency) }
+
+// How far the estimates are from the truth on average, in either direction.
+pub fn average_miss(nights: [Measured]) -> Int? {
+  if nights.is_empty() { return none }
+  (nights.sum(it => (it.efficiency - it.truth).abs()) + nights.size / 2) / nights.size
+}
+
+// How far the chart moves as this night begins. It takes an estimate on both sides.
+pub fn change_on(nights: [Measured], night: Night) -> Int? {
+  before = try nights.first_where(it => it.night == night - 1)
+  after = try nights.first_where(it => it.night == night)
+  after.efficiency - before.efficiency
+}
