@@ -30,6 +30,8 @@
 
 .page { max-width: 84rem; margin-inline: auto; padding: 0 1.25rem 2rem; }
 
+main { display: grid; grid-template-columns: minmax(0, 1fr); gap: 1rem; }
+
 .panel { min-width: 0; padding: 1rem 1.25rem; border: 1px solid var(--border); border-radius: 0.9rem; background: var(--card); }
 
 h2 { margin: 0; font-family: var(--font-heading); font-size: 1.35rem; }

@@ -1,5 +1,6 @@
 import widgets/dialog
 import widgets/tooltips
+import ./views/history { History }
 import ./views/ending { Ending }
 import ./views/masthead { Masthead }
 import ./desk
@@ -21,6 +22,10 @@ view Page() {
     <Masthead/>
     <main>
       <Workbench/>
+      <section class="panel" aria-label="Logbook">
+        <h2>"Logbook"</h2>
+        <History key={desk.book.seed}/>
+      </section>
     </main>
     <tooltips.Tooltips/>
     <dialog.ConfirmDialog/>

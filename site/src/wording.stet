@@ -1,6 +1,7 @@
 // Puts figures and findings into words.
 import ./estimate { Estimate }
 import ./logbook { Effect, Entry, Verdict }
+import ./run { FlashId }
 import ./sky { Cause }
 
 pub fn points(tenths: Int) -> Text { (F64(tenths) / 10.0).to_fixed(1) }
@@ -12,6 +13,8 @@ pub fn change(tenths: Int) -> Text {
   if tenths == 0 { return "stayed level" }
   "{if tenths < 0 { "fell" } else { "rose" }} {points(tenths.abs())} points"
 }
+
+pub fn flash_name(id: FlashId) -> Text { "Night {id.night}, flash {id.number}" }
 
 pub table verdict(given: Verdict) -> Str {
   :accepted => "Accepted"

@@ -1,7 +1,7 @@
 // The camera's picture, with buttons that show each stage of the analysis.
 import ../camera
 import ../flash { Flash }
-import ../run
+import ../wording
 import ./picture { Picture, Stage }
 
 // Give this a key for each flash, so that each one develops from its raw image.
@@ -26,7 +26,7 @@ pub view Viewer(flash: Flash) {
   <div class="viewer">
     <header>
       <hgroup>
-        <h2>"Night {flash.id.night}, flash {flash.id.number}"</h2>
+        <h2>{wording.flash_name(flash.id)}</h2>
         <p>"Ring radius {(flash.circle.radius * camera.degrees_per_pixel).to_fixed(2)}°"</p>
       </hgroup>
       <div class="segmented" role="group" aria-label="Stage of the analysis">
