@@ -1,5 +1,7 @@
 import widgets/dialog
+import widgets/tabs
 import widgets/tooltips
+import ./views/guide { Guide }
 import ./views/history { History }
 import ./views/ending { Ending }
 import ./views/masthead { Masthead }
@@ -17,15 +19,17 @@ claim never uses flash.Flash.unseal except [logbook.Logbook.judge]
 claim before desk.finish(_) { dialog.confirm returned true }
 claim before desk.start_over(_) { dialog.confirm returned true }
 
+table Volume | title: Str {
+  guide      | "Field guide"
+  logbook    | "Logbook"
+}
+
 view Page() {
   <div class="page dark">
     <Masthead/>
     <main>
       <Workbench/>
-      <section class="panel" aria-label="Logbook">
-        <h2>"Logbook"</h2>
-        <History key={desk.book.seed}/>
-      </section>
+      <Shelf/>
     </main>
     <tooltips.Tooltips/>
     <dialog.ConfirmDialog/>
@@ -44,4 +48,26 @@ view Workbench() {
     }
     <section class="panel" aria-label="Chart"><Progress/></section>
   </div>
+}
+
+view Shelf() {
+  var open = Volume.guide
+
+  <section class="panel shelf" aria-label="Field guide and logbook">
+    <tabs.Tabs
+      id="shelf"
+      aria-label="Reference"
+      items={Volume.all}
+      selected={@open}
+      on.select={@open = value}
+    >
+      view label(volume) { {volume.title} }
+    </tabs.Tabs>
+    <tabs.Panel id="shelf">
+      match @open {
+        :guide => <Guide/>
+        :logbook => <History key={desk.book.seed}/>
+      }
+    </tabs.Panel>
+  </section>
 }

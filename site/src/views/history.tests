@@ -6,6 +6,7 @@ with test_tabs
 
 test "the logbook lists judged flashes, newest first, and not the one that's waiting" {
   tab = open_with([])
+  tab.click(role(:tab, "Logbook"))
   expect tab.is_visible("Each flash that you judge will be listed here.")
   work_through(tab, ["Accept", "Reject", "Accept"])
   expect tab.texts(css(".history tbody tr")) == [
@@ -17,6 +18,7 @@ test "the logbook lists judged flashes, newest first, and not the one that's wai
 
 test "the logbook sorts readings as numbers, and flashes by night" {
   tab = open_with(accepted(10, [1050]) + accepted(2, [990]) + rejected(3, 1))
+  tab.click(role(:tab, "Logbook"))
   tab.click(css("th button", text: "Reading"))
   expect text_of(tab, ".history .link") == "Night 3, flash 1 | Night 2, flash 1 | Night 10, flash 1"
   tab.click(css("th button", text: "Flash"))
@@ -25,6 +27,7 @@ test "the logbook sorts readings as numbers, and flashes by night" {
 
 test "an old flash opens with the effect that it had, and can't be judged again" {
   tab = open_with([])
+  tab.click(role(:tab, "Logbook"))
   work_through(tab, ["Accept", "Accept"])
   tab.click(role(:button, "Night 1, flash 1"))
   expect text_of(tab, "dialog .gauge strong") == "75% | 1%"

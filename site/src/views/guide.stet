@@ -1,0 +1,74 @@
+// An example of each kind of flash, and how the measurement works.
+import ../estimate
+import ../flash { Flash }
+import ../run { FlashId }
+import ../sky { Cause }
+import ../wording
+import ./picture { Picture }
+
+// No student is given this run, so the examples give none of their flashes away.
+const example_seed: run.Seed = 4_000_000_002
+
+fn example_of(cause: Cause) -> Flash {
+  for number in 1..=run.flashes_per_night {
+    id = FlashId { night: 1, number }
+    if sky.cause_of(example_seed, id) == cause { return flash.observe(example_seed, id) }
+  }
+
+  panic("every night has every cause")
+}
+
+table signs(cause: Cause) -> Str {
+  :whole         => "Lit all the way round. One side may be brighter, and dead pixels or a faint speck do no harm."
+  :arc           => "It fades out on one side, where working pixels saw nothing. It would read too dim."
+  :clipped       => "The circle runs off the camera, and takes some light with it. It would read too dim."
+  :shower_beside => "A bright patch lies off the ring, and you can't tell how much of it spills over."
+  :shower_on_top => "The figures can look fine. Watch for a sharp bump in the light around the ring."
+  :pair          => "A second ring crosses the first, and lends it light. It would read too bright."
+}
+
+pub view Guide() {
+  <ul class="examples">
+    for cause in Cause.all {
+      <li>
+        <Picture flash={example_of(cause)}/>
+        <h3>{wording.cause_name(cause)}</h3>
+        if cause == :whole {
+          <span class="badge success">"Accept"</span>
+        } else {
+          <span class="badge danger">"Reject"</span>
+        }
+        <p>{signs(cause)}</p>
+      </li>
+    }
+  </ul>
+  <Background/>
+}
+
+view Background() {
+  <div class="background">
+    <section>
+      <h3>"Why rings?"</h3>
+      <p>
+        "A muon that outruns light in the air sheds a cone of blue light, which the mirrors focus "
+        "into a ring. The ring's size says how much light there should be. Its reading is the share "
+        "that arrived, and the rest was lost on the way."
+      </p>
+    </section>
+    <section>
+      <h3>"What's a dead pixel worth?"</h3>
+      <p>
+        "Nothing either way. It's left out of the fit, and out of both the light that came and the "
+        "light that was due. A stretch of ring that it hides is drawn in dashes, and isn't a gap."
+      </p>
+    </section>
+    <section>
+      <h3>"When am I done?"</h3>
+      <p>
+        "A night gets an estimate at {estimate.fewest_rings} accepted rings, and is settled when its "
+        "error is {wording.points(estimate.settled_error)} points or less. Something happened to "
+        "the mirrors during these nights. Settle them all, and finish the run to see what it was."
+      </p>
+    </section>
+  </div>
+}

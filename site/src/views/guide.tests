@@ -1,0 +1,13 @@
+import test_tabs { css }
+import ../visits { open_with, text_of }
+
+test "each example is of its own kind" {
+  expect Cause.all.map(cause => example_of(cause).unseal().cause) == Cause.all
+}
+
+test "the guide opens first, and says to accept only the whole ring" with test_tabs {
+  tab = open_with([])
+  expect tab.count(css(".examples .picture")) == 6
+  expect tab.texts(css(".examples h3"))[0] == "Whole ring"
+  expect text_of(tab, ".examples .badge") == "Accept | Reject | Reject | Reject | Reject | Reject"
+}
