@@ -25,7 +25,7 @@ table Volume | title: Str {
 }
 
 view Page() {
-  <div class="page dark">
+  <div class="page dark" on.keydown={judging.hear_key(event)}>
     <Masthead/>
     <main>
       <Workbench/>
@@ -53,7 +53,12 @@ view Workbench() {
 view Shelf() {
   var open = Volume.guide
 
-  <section class="panel shelf" aria-label="Field guide and logbook">
+  // The camera may be out of sight from here, so a key that's typed here mustn't judge its flash.
+  <section
+    class="panel shelf"
+    aria-label="Field guide and logbook"
+    on.keydown={event.stop_propagation()}
+  >
     <tabs.Tabs
       id="shelf"
       aria-label="Reference"

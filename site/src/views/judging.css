@@ -8,3 +8,9 @@
 .accept { --tone: var(--good); margin-inline-end: 0.65rem; }
 .reject, .accept { border-color: color-mix(in srgb, var(--tone) 60%, transparent); background: color-mix(in srgb, var(--tone) 14%, transparent); color: var(--tone); }
 :is(.reject, .accept):enabled:hover { background: color-mix(in srgb, var(--tone) 26%, transparent); }
+
+.hint :global(kbd) { border-color: currentColor; background: none; color: inherit; box-shadow: none; opacity: 0.85; }
+
+@media (hover: none) {
+  .hint { display: none; }
+}

@@ -1,29 +1,48 @@
 // Where a flash gets its verdict.
 import icons { Icon }
+import widgets/shortcuts { Command, KeyCaps, Listener }
 import ../desk
 import ../flash { Flash }
-import ../logbook { Verdict }
 import ./measures { Measures }
 import ./outcome { Outcome, Sealed }
 
-// The button that was pressed is about to be disabled, so each of these moves the focus on.
-pub fn judge(verdict: Verdict) {
-  desk.judge(verdict)
-  Window.focus("next")
+table Step | label: Str   | keys: Str {
+  reject   | "Reject"     | "r"
+  accept   | "Accept"     | "a"
+  next     | "Next flash" | "n"
 }
 
-pub fn show_next() {
-  desk.show_next()
+var listener = Listener()
+
+live is_judged = desk.effect is not none
+
+fn is_allowed(step: Step) -> Bool { desk.shown is not none and @is_judged == (step == :next) }
+
+pub fn hear_key(event: KeyEvent) {
+  allowed = Step.all.filter(step => is_allowed(step))
+  commands = allowed.map(step => Command { id: step, label: step.label, keys: step.keys })
+  if @listener.press(event, commands) is some(step) { take_step(step) }
+}
+
+fn take_step(step: Step) {
+  match step {
+    :reject => desk.judge(:rejected)
+    :accept => desk.judge(:accepted)
+    :next => desk.show_next()
+  }
+
   focus_work()
 }
 
+// A button that's pressed is disabled straight away, so the focus has to move on. It never lands on
+// a verdict, where one Enter too many would judge a flash unseen.
 pub fn focus_work() {
-  Window.focus(if desk.shown is none { "ending" } else { "verdicts" })
+  Window.focus(if @is_judged { "next" } else if desk.shown is none { "ending" } else { "verdicts" })
 }
 
-// Next has a place of its own, so that a double click on it can't judge a flash unseen.
+// Next has a place of its own, so that a double click on it can't judge a flash either.
 pub view Judging(flash: Flash) {
-  is_judged = desk.effect is not none
+  is_last = @is_judged and desk.waiting is none
 
   <div class="judging">
     <Measures flash={flash}/>
@@ -31,16 +50,23 @@ pub view Judging(flash: Flash) {
       if desk.effect is some(effect) { <Outcome effect={effect}/> } else { <Sealed/> }
     </div>
     <div id="verdicts" class="verdicts" role="group" aria-label="Your verdict" tabindex="-1">
-      <button class="reject" disabled={is_judged} on.click={judge(:rejected)}>
-        <Icon name={icons.x}/>"Reject"
-      </button>
-      <button class="accept" disabled={is_judged} on.click={judge(:accepted)}>
-        <Icon name={icons.check}/>"Accept"
-      </button>
-      <button id="next" class.primary={is_judged} disabled={not is_judged} on.click={show_next()}>
-        if is_judged and desk.waiting is none { "See the results" } else { "Next flash" }
-        <Icon name={icons.arrow_right}/>
-      </button>
+      <StepButton step={:reject} class="reject"><Icon name={icons.x}/>"Reject"</StepButton>
+      <StepButton step={:accept} class="accept"><Icon name={icons.check}/>"Accept"</StepButton>
+      <StepButton step={:next} id="next" class.primary={@is_judged}>
+        if is_last { "See the results" } else { "Next flash" }
+      </StepButton>
     </div>
   </div>
+}
+
+view StepButton(step: Step, children: view(), ...button) {
+  <button
+    disabled={not is_allowed(step)}
+    aria-keyshortcuts={step.keys}
+    on.click={take_step(step)}
+    ...
+  >
+    children()
+    <span class="hint" aria-hidden="true"><KeyCaps keys={step.keys}/></span>
+  </button>
 }

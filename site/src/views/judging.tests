@@ -1,4 +1,4 @@
-import test_tabs { css, open_tab, wait }
+import test_tabs { css, open_tab, role, wait }
 import ../visits { heading, open_with, text_of, work_through }
 import ../written { accepted, rejected, steady_nights }
 
@@ -139,4 +139,36 @@ test "judging goes on when the browser's storage is full" {
   work_through(tab, ["Accept"])
   tab.click("Accept")
   expect text_of(tab, ".effect") == "Night 1 has 2 of the 3 rings that it needs."
+}
+
+test "A, R and N do what the buttons do, and nothing out of turn" {
+  tab = open_with([])
+  for key in ["n", "r", "a", "r"] { tab.press(key) }
+  expect heading(tab) == "Night 1, flash 1"
+  expect text_of(tab, ".outcome h3") == "Rejected. This ring reads"
+  for key in ["n", "n", "ctrl+a", "a"] { tab.press(key) }
+  expect heading(tab) == "Night 1, flash 2"
+  expect text_of(tab, ".effect") == "Night 1 has 1 of the 3 rings that it needs."
+}
+
+test "a key that's held down judges only one flash" {
+  tab = open_with([])
+  tab.key_down("a")
+  for _ in 0..5 { tab.key_repeat("a") }
+  tab.key_up("a")
+  tab.press("n")
+  expect heading(tab) == "Night 1, flash 2" and tab.is_visible(css(".sealed"))
+}
+
+test "keys judge nothing from a question or from the logbook" {
+  tab = open_with(rejected(1, 1))
+  tab.click("Finish the run")
+  tab.press("a")
+  tab.click("Cancel")
+  tab.click(role(:tab, "Logbook"))
+  tab.press("a")
+  tab.click(role(:button, "Night 1, flash 1"))
+  tab.press("a")
+  tab.click("Close")
+  expect heading(tab) == "Night 1, flash 2" and tab.is_visible(css(".sealed"))
 }
