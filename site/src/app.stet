@@ -28,6 +28,9 @@ view Page() {
   <div class="page dark" on.keydown={judging.hear_key(event)}>
     <Masthead/>
     <main>
+      if desk.is_unreadable {
+        <p class="alert warning">"Your saved logbook couldn't be read, so this is a new run."</p>
+      }
       <Workbench/>
       <Shelf/>
     </main>

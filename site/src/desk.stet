@@ -17,6 +17,12 @@ live saved = storage.slot("logbook", Logbook(@first_seed), on.outside_change: @j
 pub live book = @saved.value
 pub live nights = plot.columns(@book)
 pub live waiting = queue.next(@book)
+pub live is_unreadable = @saved.is_unreadable
+
+// The queue is on the least certain night that has flashes left. Once that one is settled, the rest
+// of those are too.
+pub live is_good_enough = @nights.any(it => it.night == @waiting?.night and it.is_settled())
+
 pub live effect = if @just_judged is some(id) { @book.effect_of(id) } else { none }
 
 // These two are kept apart from the logbook, so that a verdict doesn't make the flash again.

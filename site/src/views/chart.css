@@ -5,6 +5,8 @@
 .tick { position: absolute; width: 100%; border-top: 1px solid var(--border); }
 .tick span { position: absolute; right: calc(100% + 0.4rem); translate: 0 -50%; color: var(--muted-foreground); font-size: 0.72rem; }
 
+.hint { position: absolute; top: calc((100% - var(--footer)) * 0.375); inset-inline: 12%; margin: 0; translate: 0 -50%; color: var(--muted-foreground); font-size: 0.85rem; text-align: center; }
+
 .nights { position: absolute; inset: 0; display: grid; grid-auto-flow: column; grid-auto-columns: minmax(0, 1fr); margin: 0; padding: 0; list-style: none; }
 .nights li { --tone: var(--sand); position: relative; margin: 0; border-radius: 0.4rem; }
 .nights .settled { --tone: var(--good); }

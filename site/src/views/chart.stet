@@ -15,6 +15,11 @@ pub view Chart(nights: [Column], favored: Night?) {
         <div class="tick" style.bottom="{axis.height_of(tick)}%"><span>"{tick / 10}%"</span></div>
       }
     </div>
+    if nights.all(night => night.estimate is none and night.truth is none) {
+      <p class="hint">
+        "Accept {fewest_rings} rings from a night, and its efficiency will appear here."
+      </p>
+    }
     <ol class="nights" aria-label="Efficiency by night">
       for night in nights {
         <li class.favored={night.night == favored} class.settled={night.is_settled()}>
@@ -81,7 +86,8 @@ fn describe(night: Column) -> Text {
   }
 
   truth = if night.truth is some(real) { ", and really {wording.percent(real)}" } else { "" }
-  "Night {night.night}: {result}{truth}"
+  supply = if night.judged == run.flashes_per_night { ". It has no flashes left." } else { "" }
+  "Night {night.night}: {result}{truth}{supply}"
 }
 
 pub view ChartKey(shows_truth: Bool) {

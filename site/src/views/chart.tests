@@ -66,3 +66,23 @@ test "the queue goes to the widest error bar, and says so" {
   expect text_of(tab, ".goal") == "8 of 10 nights settled to ±2.0"
   expect text_of(tab, ".nights li:not(.settled) .night") == "3 | 6"
 }
+
+test "an empty chart says how to fill it, until it has an estimate" {
+  hint = "Accept 3 rings from a night, and its efficiency will appear here."
+  tab = open_with(accepted(1, [800, 800]))
+  expect tab.is_visible(hint)
+  tab.click("Accept")
+  expect not tab.is_visible(hint)
+}
+
+test "the page suggests finishing once each night is settled or out of flashes" {
+  others = run.nights()[2..].flat_map(night => accepted(night, [800, 800, 800]))
+  tab = open_with(rejected(1, 20) + accepted(2, [840, 840]) + others)
+  expect tab.name_of(css(".nights li:nth-child(1) .marks"))
+    == "Night 1: no estimate, with 0 of 3 rings. It has no flashes left."
+  expect tab.count(css(".masthead .primary")) == 0
+  tab.click("Accept")
+  expect text_of(tab, ".reason")
+    == "Every night with flashes left is settled. You can finish the run."
+  expect text_of(tab, ".masthead .primary") == "Finish the run"
+}

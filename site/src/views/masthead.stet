@@ -4,8 +4,6 @@ import ./judging
 import ../desk
 
 pub view Masthead() {
-  is_settled = desk.nights.all(night => night.is_settled())
-
   <header class="masthead">
     <hgroup>
       <h1>"Good Ring or Bad"</h1>
@@ -17,7 +15,9 @@ pub view Masthead() {
     if desk.shown is none {
       <button class="primary" on.click={ask_to_start_over()}>"Start a new run"</button>
     } else {
-      <button class.primary={is_settled} on.click={ask_to_finish()}>"Finish the run"</button>
+      <button class.primary={desk.is_good_enough} on.click={ask_to_finish()}>
+        "Finish the run"
+      </button>
     }
   </header>
 }

@@ -3,6 +3,7 @@
 .gauge { --tone: var(--good); display: grid; gap: 0.15rem; }
 .gauge.poor { --tone: var(--gap-color); }
 .gauge strong { color: var(--tone); font-size: 1.9rem; line-height: 1.15; font-variant-numeric: tabular-nums; }
+.gauge strong :global(svg) { width: 1.1rem; height: 1.1rem; margin-inline-start: 0.4rem; vertical-align: baseline; }
 
 .track { position: relative; height: 6px; margin-block: 0.2rem; border-radius: 3px; background: var(--border); }
 .zone { position: absolute; height: 100%; border-radius: 3px; background: color-mix(in srgb, var(--good) 55%, transparent); }

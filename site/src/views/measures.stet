@@ -1,4 +1,5 @@
 // The figures that a flash is judged by.
+import icons { Icon }
 import ../flash { Flash }
 import ../quality { Percent, least_completeness, most_stray_light }
 
@@ -23,9 +24,13 @@ pub view Measures(flash: Flash) {
 view Gauge(label: Str, percent: Percent, advice: Str, good: (Int, Int)) {
   (low, high) = good
 
-  <div class="gauge" class.poor={not (low <= percent <= high)}>
+  is_good = low <= percent <= high
+
+  <div class="gauge" class.poor={not is_good}>
     <h3>{label}</h3>
-    <strong>"{percent}%"</strong>
+    <strong>
+      "{percent}%"<Icon name={if is_good { icons.check } else { icons.triangle_alert }}/>
+    </strong>
     <div class="track" aria-hidden="true">
       <div class="zone" style.left="{low}%" style.width="{high - low}%"></div>
       <div class="needle" style.left="{percent}%"></div>

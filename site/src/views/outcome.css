@@ -8,6 +8,7 @@ p { margin: 0; }
 .revealed { align-content: start; background: var(--muted); animation: unseal 250ms ease-out; }
 .reading { color: var(--sand); font-size: 1.9rem; line-height: 1.15; font-variant-numeric: tabular-nums; }
 .rejected .reading { color: var(--muted-foreground); }
+.revealed small { margin-top: -0.25rem; color: var(--muted-foreground); }
 
 .cause { margin-top: 0.3rem; padding-top: 0.5rem; border-top: 1px solid #2c3660; color: var(--muted-foreground); }
 .cause b { color: var(--good); }

@@ -15,6 +15,9 @@ pub view Progress() {
         <h2>"Mirror efficiency"</h2>
         <p class="reason">
           match nights.first_where(it => it.night == favored) {
+            some(_) if desk.is_good_enough => <b>
+              "Every night with flashes left is settled. You can finish the run."
+            </b>
             some(night) => "The queue favors night {night.night}, {reason_for(night)}."
             none => "The dashes show what the mirrors really did."
           }
