@@ -45,3 +45,18 @@ hgroup p { margin: 0; color: var(--muted-foreground); font-size: 0.875rem; }
 .workbench { display: grid; grid-template-columns: minmax(0, 5fr) minmax(0, 6fr); grid-template-rows: auto 1fr; gap: 1rem; }
 .workbench > .camera { grid-row: span 2; }
 .workbench.over { grid-template-rows: auto; }
+
+.shelf { padding-top: 0.4rem; }
+.shelf [role=tabpanel] { padding-top: 0.75rem; }
+
+@media (width < 62rem) {
+  .workbench { grid-template-columns: minmax(0, 1fr); grid-template-rows: none; }
+  .workbench > .camera { grid-row: auto; }
+}
+
+@media (width < 36rem) {
+  .page { padding-inline: 0.6rem; }
+  .panel { padding: 0.75rem; }
+  main, .workbench { gap: 0.6rem; }
+  h2 { font-size: 1.15rem; }
+}

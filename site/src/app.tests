@@ -1,4 +1,5 @@
-import test_tabs { css }
+import test_tabs { css, role, wait }
+import ./written { steady_nights }
 import ./visits { heading, open_with }
 
 with test_tabs
@@ -12,4 +13,41 @@ test "a damaged logbook gives a new run, and the page says so" {
   expect heading(tab) == "Night 1, flash 1"
   tab.click("Accept")
   expect tab.count(css(".alert")) == 0 and tab.is_visible(css(".reading"))
+}
+
+test "nothing spills sideways, from a phone to a laptop" {
+  set_time_limit(120s)
+  tab = open_with(steady_nights())
+  tab.resize(each(360, 768, 1000, 1280), 800)
+  fits = css("html, .panel, .verdicts button")
+  expect not tab.overflows_horizontally(fits)
+  tab.click("Accept")
+  tab.click(role(:tab, "Logbook"))
+  expect not tab.overflows_horizontally(fits)
+  tab.click("Finish the run")
+  tab.click("Finish")
+  expect not tab.overflows_horizontally(fits)
+}
+
+test "a phone shows the ring, its figures and the buttons without scrolling" {
+  tab = open_with([])
+  tab.resize(390, 740)
+  buttons = tab.bounding_box(css(".verdicts"))
+  expect buttons.y + buttons.height <= 740.5
+  expect tab.bounding_boxes(css(".gauge, .camera .picture"))
+    .all(it => it.y + it.height <= buttons.y)
+}
+
+test "Next stays where it is when the effect is unsealed" {
+  tab = open_with(steady_nights())
+  tab.resize(each(390, 1280), 800)
+  before = tab.bounding_box("Next flash")
+  tab.click("Reject")
+  wait(1s)
+  expect tab.bounding_box("Next flash") == before
+}
+
+test "the page survives someone who presses things at random" {
+  set_time_limit(120s)
+  open_with(steady_nights()).run_random_steps(80)
 }

@@ -1,4 +1,4 @@
-// The two figures that a ring is judged by. Neither depends on how bright the ring is.
+// The two figures that a ring is judged by. Both are shares, so neither says how bright it is.
 import ./circle { Circle }
 import ./cleaning { Hit }
 import ./ring { Permille, Sample }

@@ -1,5 +1,5 @@
 /* Under the axis, each night has its figure and then its number. */
-.chart { --footer: 3.7rem; position: relative; flex: 1; min-height: 12.5rem; margin: 0.5rem 0 0 2.4rem; font-variant-numeric: tabular-nums; }
+.chart { --footer: 3.7rem; container-type: inline-size; position: relative; flex: 1; min-height: 12.5rem; margin: 0.5rem 0 0 2.4rem; font-variant-numeric: tabular-nums; }
 
 .grid { position: absolute; inset: 0 0 var(--footer); }
 .tick { position: absolute; width: 100%; border-top: 1px solid var(--border); }
@@ -41,6 +41,17 @@
 .sample.settled { background: var(--good); }
 .sample.one-ring { width: 4px; height: 4px; background: var(--ring-light); }
 .sample.real { width: 1.1rem; height: 0; border-top: 2px dashed white; border-radius: 0; background: none; }
+
+@container (width < 31rem) {
+  .night::before { content: none; }
+}
+
+@container (width < 24rem) {
+  .marks > .figure { font-size: 0.7rem; }
+  .figure small { font-size: 0.6rem; }
+  .pips { gap: 1px; }
+  .pips i { width: 6px; height: 6px; }
+}
 
 @media (prefers-reduced-motion: reduce) {
   .marks > div { transition: none; }

@@ -100,6 +100,7 @@ view Review(id: FlashId, on.close) {
       <Picture flash={judged}/>
       <div class="stack">
         <Measures flash={judged}/>
+        <h3>"Its effect, as things stood when you judged it"</h3>
         <div><Outcome effect={effect}/></div>
       </div>
     </div>

@@ -44,8 +44,8 @@ pub fn focus_work() {
 pub view Judging(flash: Flash) {
   is_last = @is_judged and desk.waiting is none
 
-  <div class="judging">
-    <Measures flash={flash}/>
+  <div class="judging" class.judged={@is_judged}>
+    <div class="figures"><Measures flash={flash}/></div>
     <div class="envelope" role="status">
       if desk.effect is some(effect) { <Outcome effect={effect}/> } else { <Sealed/> }
     </div>

@@ -1,17 +1,17 @@
 // The page's title, and the button that ends a run or starts another.
 import widgets/dialog
 import ./judging
+import ./skyline { Skyline }
 import ../desk
 
 pub view Masthead() {
   <header class="masthead">
-    <hgroup>
-      <h1>"Good Ring or Bad"</h1>
-      <p>
-        "Muons draw rings on a gamma-ray telescope's camera in Namibia. "
-        "Accept the whole, clean ones to learn how much light its mirrors have lost."
-      </p>
-    </hgroup>
+    <Skyline/>
+    <h1>"Good Ring or Bad"</h1>
+    <p>
+      "Muons draw rings on a gamma-ray telescope's camera in Namibia. "
+      "Accept the whole, clean ones to learn how much light its mirrors have lost."
+    </p>
     if desk.shown is none {
       <button class="primary" on.click={ask_to_start_over()}>"Start a new run"</button>
     } else {

@@ -1,6 +1,6 @@
 .measures { display: grid; grid-template-columns: 1fr 1fr; gap: 0.75rem 1.25rem; align-content: space-between; }
 
-.gauge { --tone: var(--good); display: grid; gap: 0.15rem; }
+.gauge { --tone: var(--good); display: grid; gap: 0.15rem; align-content: start; }
 .gauge.poor { --tone: var(--gap-color); }
 .gauge strong { color: var(--tone); font-size: 1.9rem; line-height: 1.15; font-variant-numeric: tabular-nums; }
 .gauge strong :global(svg) { width: 1.1rem; height: 1.1rem; margin-inline-start: 0.4rem; vertical-align: baseline; }

@@ -8,13 +8,13 @@ pub view Measures(flash: Flash) {
     <Gauge
       label="Completeness"
       percent={flash.completeness}
-      advice="Aim for {least_completeness}% or more"
+      advice="Good from {least_completeness}%"
       good={(least_completeness, 100)}
     />
     <Gauge
       label="Stray light"
       percent={flash.stray_light}
-      advice="Aim for {most_stray_light}% or less"
+      advice="Good up to {most_stray_light}%"
       good={(0, most_stray_light)}
     />
     <Profile flash={flash}/>

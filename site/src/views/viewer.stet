@@ -35,7 +35,7 @@ pub view Viewer(flash: Flash) {
         }
       </div>
     </header>
-    <Picture flash={flash} stage={@stage}/>
+    <div class="frame"><Picture flash={flash} stage={@stage}/></div>
     <ul class="key" aria-label="Key to the picture">
       <li class="on-ring">"Ring light"</li>
       <li class="stray">"Stray light"</li>
