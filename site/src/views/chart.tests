@@ -86,3 +86,10 @@ test "the page suggests finishing once each night is settled or out of flashes" 
     == "Every night with flashes left is settled. You can finish the run."
   expect text_of(tab, ".masthead .primary") == "Finish the run"
 }
+
+test "a finished run's dashes are at the real efficiencies" {
+  tab = open_with([])
+  tab.click("Finish the run")
+  tab.click("Finish")
+  expect is_drawn_at(tab, ".truth", [83.7, 83.2, 82.7, 82.2, 66.5, 66.0, 65.5, 80.2, 79.7, 79.2])
+}

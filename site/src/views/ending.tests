@@ -20,6 +20,7 @@ test "the results set the student's chart beside the truth" {
   expect text_of(tab, ".loss p")
     == "On night 5, the dimmest that you measured, your rings say that the mirrors lost 30.0% of the light. They really lost 33.5%."
   expect tab.name_of(css(".loss svg")) == "A dish with 32 of its 108 mirrors dull"
+  expect (tab.attribute(css(".dull"), "d") else "").bytes.count(it => it == 'M') == 32
   expect tab.texts(css(".story li")) == [
     "A dust storm blew in before night 5. The efficiency fell 15.7 points, and on your chart it fell 13.0 points.",
     "The crew washed the mirrors before night 8. The efficiency rose 14.7 points, but your chart has too few estimates to show it.",
