@@ -85,8 +85,11 @@ fn accepted_readings(entries: [Entry], night: Night) -> List<Permille> {
 }
 
 pub fn Logbook.estimate(self, night: Night) -> Estimate? {
-  claim (result is none)
-    == (@entries.count(it => it.id.night == night and it.verdict == :accepted) < 3)
+  spec rings = @entries.filter(it => it.id.night == night and it.verdict == :accepted)
+  claim (result is none) == (rings.size < 3)
+  claim if result is some(found) {
+    2 * (found.efficiency * rings.size - rings.sum(it => it.efficiency)).abs() <= rings.size
+  }
 
   estimate.from_readings(@readings(night))
 }

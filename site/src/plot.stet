@@ -15,7 +15,12 @@ pub data Column {
   truth: Permille?,
 }
 
-pub fn columns(book: Logbook) -> List<Column> { run.nights().map(night => column(book, night)) }
+pub fn columns(book: Logbook) -> List<Column> {
+  claim result.size == run.night_count
+  claim every night in 1..=run.night_count { result[night - 1] == column(book, night) }
+
+  run.nights().map(night => column(book, night))
+}
 
 fn column(book: Logbook, night: Night) -> Column {
   claim result.night == night and result.estimate == book.estimate(night)

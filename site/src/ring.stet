@@ -53,7 +53,7 @@ pub fn Sample.is_dead(self) -> Bool { @reading is :dead }
 // The light that arrived, as a share of what perfect mirrors would give. A dead pixel is left out
 // of both amounts, and there's no answer if that leaves nothing to go by.
 pub fn efficiency(samples: [Sample]) -> Permille? {
-  claim (result is none) == (samples.sum(expected_if_working) == 0)
+  claim (result is none) == samples.all(it => it.reading == :dead or it.expected == 0)
 
   expected = samples.sum(expected_if_working)
   if expected == 0 { return none }
