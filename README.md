@@ -35,7 +35,8 @@ The proofs are about the code that works things out. What the page draws from th
 - Checked by the compiler: the page can get at a flash's sealed reading only through the function
   that records verdicts.
 - Proved: a flash has no effect to show until it's in the logbook. A logbook's verdicts are never
-  changed or removed, and the chart has no real efficiencies while a flash can still be judged.
+  changed or removed, though a new run replaces the whole logbook. The chart has no real
+  efficiencies while a flash can still be judged.
 - Only tested: that dim and bright rings are drawn alike. Each picture is scaled to its own ring,
   though the noise does look a little stronger beside a dim one.
 

@@ -1,5 +1,8 @@
 .history { --background: var(--card); display: grid; grid-template-columns: minmax(0, 1fr); gap: 0.75rem; }
 
-.review { width: min(52rem, 100vw - 2rem); max-width: none; background: var(--card); }
+.review { width: min(52rem, 100vw - 2rem); max-width: none; }
 .review header { display: flex; justify-content: space-between; align-items: center; }
 .review-body { display: grid; grid-template-columns: repeat(auto-fit, minmax(min(17rem, 100%), 1fr)); gap: 1.5rem; align-items: center; }
+
+/* The honeycomb needs a darker ground than a dialog has. */
+.review-picture { padding: 0.5rem; border-radius: 0.7rem; background: #0a0e20; }

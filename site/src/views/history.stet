@@ -97,7 +97,7 @@ view Review(id: FlashId, on.close) {
       <button on.click={on.close()}>"Close"</button>
     </header>
     <div class="review-body">
-      <Picture flash={judged}/>
+      <div class="review-picture"><Picture flash={judged}/></div>
       <div class="stack">
         <Measures flash={judged}/>
         <h3>"Its effect, as things stood when you judged it"</h3>
