@@ -8,12 +8,28 @@ import ./views/masthead { Masthead }
 import ./desk
 import ./flash
 import ./logbook
+import ./ring
+import ./run
+import ./sky
+import ./truth
 import ./views/judging { Judging }
 import ./views/progress { Progress }
 import ./views/viewer { Viewer }
 
-// Nothing on the page can get at a flash's reading except by recording a verdict on it.
+// Nothing on the page can get at a flash's findings except by giving a verdict on it at the desk.
+// A verdict in a spare logbook would do as well, so that's ruled out too.
 claim never uses flash.Flash.unseal except [logbook.Logbook.judge]
+claim never uses logbook.Logbook.judge except [desk.judge]
+
+// Nor can it work them out again, by any chain of calls. package.stet has the rest of the seal.
+claim never uses sky.cause_of except [flash.observe, flash.example_of]
+claim never uses sky.expose except [flash.observe]
+claim never uses ring.efficiency except [flash.observe]
+claim never uses run.mirrors except [flash.observe, truth.revealed]
+
+// It can't finish a spare logbook to see the truth, or begin a run again once it has seen it.
+claim never uses logbook.Logbook.finish except [desk.finish]
+claim never uses logbook.Logbook.new except [desk.new_run]
 
 // A run is never ended early or erased without a yes.
 claim before desk.finish(_) { dialog.confirm returned true }

@@ -5,18 +5,20 @@ import ./logbook { Logbook, Verdict }
 import ./plot
 import ./queue
 import ./run { FlashId, Seed }
+import ./truth
 
 // This is the run that someone gets if they have none saved.
-var first_seed = new_seed()
+var first_run = new_run()
 
 // The flash that has just been judged, which stays up so that its effect can be read.
 var just_judged: FlashId? = none
 
-live saved = storage.slot("logbook", Logbook(@first_seed), on.outside_change: @just_judged = none)
+live saved = storage.slot("logbook", @first_run, on.outside_change: @just_judged = none)
 
 pub live book = @saved.value
 pub live nights = plot.columns(@book)
 pub live waiting = queue.next(@book)
+pub live mirrors = truth.revealed(@book)
 pub live is_unreadable = @saved.is_unreadable
 
 // The queue is on the least certain night that has flashes left. Once that one is settled, the rest
@@ -32,7 +34,11 @@ live shown_id = if @effect is some(found) { some(found.entry.id) } else { @waiti
 // This is none once the run is over.
 pub live shown = @shown_id.map(id => flash.observe(@seed, id))
 
-fn new_seed() -> Seed { u32(Random.below(1_000_000_000)) }
+pub fn new_run() -> Logbook {
+  claim result.seed != flash.example_seed
+
+  Logbook(u32(Random.below(1_000_000_000)))
+}
 
 pub fn judge(verdict: Verdict) {
   judged = @shown else return
@@ -47,7 +53,7 @@ pub fn finish(run_seed: Seed) {
 }
 
 pub fn start_over(run_seed: Seed) {
-  fresh = Logbook(new_seed())
+  fresh = new_run()
   @saved.change(it => if it.seed == run_seed { it = copy fresh })
   @just_judged = none
 }

@@ -51,6 +51,18 @@ pub fn observe(seed: Seed, id: FlashId) -> Flash {
   }
 }
 
+// No student is given this run, so the field guide's examples give none of their flashes away.
+pub const example_seed: run.Seed = 4_000_000_002
+
+pub fn example_of(cause: Cause) -> Flash {
+  for number in 1..=run.flashes_per_night {
+    id = FlashId { night: 1, number }
+    if sky.cause_of(example_seed, id) == cause { return observe(example_seed, id) }
+  }
+
+  panic("every night has every cause")
+}
+
 fn analyze(seed: Seed, id: FlashId, cause: Cause, image: Image) -> Flash? {
   hits = cleaning.clean(image)
   fitted = try circle.fit(hits)
@@ -72,6 +84,19 @@ fn analyze(seed: Seed, id: FlashId, cause: Cause, image: Image) -> Flash? {
     completeness: quality.completeness(stretches.map(it => it.sector)),
     stray_light: quality.stray_light(fitted, hits, samples, efficiency),
     findings: Findings { efficiency, cause },
+  }
+}
+
+// What the page can see of a flash follows from its image alone. It's the same whatever caused the
+// flash, and whichever run's mirrors it came through.
+pub proof fn shows_only_its_image(
+  image: Image,
+  one: (Seed, FlashId, Cause),
+  other: (Seed, FlashId, Cause),
+) {
+  claim if analyze(one.0, one.1, one.2, image) is some(a)
+      and analyze(other.0, other.1, other.2, image) is some(b) {
+    identical(a, Flash { ..b, seed: a.seed, id: a.id, findings: a.findings })
   }
 }
 

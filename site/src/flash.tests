@@ -74,6 +74,10 @@ test "a flash is the same whenever it's made" (seed: Seed, id: FlashId) {
   expect flash.seed == seed and flash.id == id
 }
 
+test "each example is of its own kind" {
+  expect Cause.all.map(cause => example_of(cause).unseal().cause) == Cause.all
+}
+
 test "a dim ring and a bright one look alike, though they read differently" {
   dim = analyzed(ring_image(middle_ring, 0.6))
   bright = analyzed(ring_image(middle_ring, 1.2))
@@ -85,6 +89,16 @@ test "a dim ring and a bright one look alike, though they read differently" {
   }
 
   expect (dim.stretches + bright.stretches).all(it => (it.strength - 1.0).abs() < 0.1)
+
+  // Nothing else tells them apart, and that goes for any field that's added later.
+  expect (bright.circle.radius - dim.circle.radius).abs() < 0.02
+  expect dim == Flash {
+    ..bright,
+    pixels: dim.pixels,
+    stretches: dim.stretches,
+    circle: dim.circle,
+    findings: dim.findings,
+  }
 }
 
 test "a patch of dead pixels on a ring changes none of its figures" {

@@ -4,6 +4,7 @@ import ./logbook { Logbook }
 import ./queue
 import ./ring { Permille }
 import ./run { Night }
+import ./truth
 
 // One night. `dots` are the readings behind its estimate, and `truth` is the real efficiency.
 pub data Column {
@@ -39,7 +40,7 @@ fn column(book: Logbook, night: Night) -> Column {
     accepted: readings.size,
     estimate: found,
     dots: if found is none { [] } else { readings },
-    truth: if queue.next(book) is none { run.mirrors(book.seed).efficiency(night) } else { none },
+    truth: truth.revealed(book).map(mirrors => mirrors.efficiency(night)),
   }
 }
 

@@ -55,7 +55,7 @@ fn scattered_facets() -> List<camera.Cell> {
 }
 
 view Story(nights: [Measured]) {
-  mirrors = run.mirrors(desk.book.seed)
+  mirrors = desk.mirrors else return
 
   <ul class="story">
     <li>

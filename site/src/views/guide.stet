@@ -1,22 +1,9 @@
 // An example of each kind of flash, and how the measurement works.
 import ../estimate
-import ../flash { Flash }
-import ../run { FlashId }
+import ../flash
 import ../sky { Cause }
 import ../wording
 import ./picture { Picture }
-
-// No student is given this run, so the examples give none of their flashes away.
-const example_seed: run.Seed = 4_000_000_002
-
-fn example_of(cause: Cause) -> Flash {
-  for number in 1..=run.flashes_per_night {
-    id = FlashId { night: 1, number }
-    if sky.cause_of(example_seed, id) == cause { return flash.observe(example_seed, id) }
-  }
-
-  panic("every night has every cause")
-}
 
 table signs(cause: Cause) -> Str {
   :whole         => "Lit all the way round. One side may be brighter, and dead pixels or a faint speck do no harm."
@@ -31,7 +18,7 @@ pub view Guide() {
   <ul class="examples">
     for cause in Cause.all {
       <li>
-        <Picture flash={example_of(cause)}/>
+        <Picture flash={flash.example_of(cause)}/>
         <h3>{wording.cause_name(cause)}</h3>
         if cause == :whole {
           <span class="badge success">"Accept"</span>

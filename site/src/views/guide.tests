@@ -1,10 +1,6 @@
 import test_tabs { css }
 import ../visits { open_with, text_of }
 
-test "each example is of its own kind" {
-  expect Cause.all.map(cause => example_of(cause).unseal().cause) == Cause.all
-}
-
 test "the guide opens first, and says to accept only the whole ring" with test_tabs {
   tab = open_with([])
   expect tab.count(css(".examples .picture")) == 6

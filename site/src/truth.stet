@@ -1,0 +1,12 @@
+// What really happened to the mirrors. It would give away what a good ring should read, so the page
+// can only have it from here, once judging is over.
+import ./logbook { Logbook }
+import ./queue
+import ./run { FlashId, Mirrors }
+
+pub fn revealed(book: Logbook) -> Mirrors? {
+  claim (result is not none) == (book.is_finished or every id: FlashId { book.has_judged(id) })
+  claim if result is some(mirrors) { mirrors == run.mirrors(book.seed) }
+
+  if queue.next(book) is none { run.mirrors(book.seed) } else { none }
+}
