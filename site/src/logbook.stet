@@ -35,23 +35,41 @@ pub type Logbook {
   claim every method {
     old @entries.size <= @entries.size and @entries[..old @entries.size] == old @entries
   }
+  // A finished run has shown its truth, so it stays finished and takes no more verdicts.
+  claim every method {
+    if old @is_finished { identical(self, old self) }
+  }
+  // The verdicts stay with the run that they were given on.
+  claim every method { @seed == old @seed }
 
 pub Logbook is Json
 
-pub fn Logbook.new(seed: Seed) -> Logbook { Logbook { seed } }
+pub fn Logbook.new(seed: Seed) -> Logbook {
+  claim result.seed == seed and result.entries.is_empty() and not result.is_finished
 
-pub fn Logbook.has_judged(self, id: FlashId) -> Bool { @entries.any(entry => entry.id == id) }
+  Logbook { seed }
+}
+
+pub fn Logbook.has_judged(self, id: FlashId) -> Bool {
+  claim result
+    == any entry in @entries { entry.id.night == id.night and entry.id.number == id.number }
+
+  @entries.any(entry => entry.id == id)
+}
 
 // Records a verdict, and unseals the flash's reading with it. This returns false if the flash has a
 // verdict already, if it's from another run, or if this run is finished.
 pub fn Logbook.judge(edit self, flash: Flash, verdict: Verdict) -> Bool {
   claim result == (flash.seed == @seed and not @is_finished and not old @has_judged(flash.id))
   claim if not result { identical(self, old self) }
+  claim @is_finished == old @is_finished
   claim if result {
     @entries.size == old @entries.size + 1
       and @entries.last() is some(entry)
       and entry.id == flash.id
       and entry.verdict == verdict
+      and (entry.completeness, entry.stray_light) == (flash.completeness, flash.stray_light)
+      and (entry.efficiency, entry.cause) == (flash.unseal().efficiency, flash.unseal().cause)
   }
 
   // An accepted ring adds one reading to its own night. Nothing else changes any night's readings.
@@ -75,10 +93,24 @@ pub fn Logbook.judge(edit self, flash: Flash, verdict: Verdict) -> Bool {
   true
 }
 
-pub fn Logbook.finish(edit self) { @is_finished = true }
+pub fn Logbook.finish(edit self) {
+  claim @is_finished and @entries == old @entries
+
+  @is_finished = true
+}
 
 // What the night's accepted rings read.
-pub fn Logbook.readings(self, night: Night) -> List<Permille> { accepted_readings(@entries, night) }
+pub fn Logbook.readings(self, night: Night) -> List<Permille> {
+  claim result == counted(@entries, night)
+
+  accepted_readings(@entries, night)
+}
+
+// The readings that ought to count toward a night. The claims use this and not `accepted_readings`,
+// so that a slip there can't change them too.
+pub spec fn counted(entries: [Entry], night: Night) -> [Permille] {
+  entries.filter(it => it.id.night == night and it.verdict == :accepted).map(it => it.efficiency)
+}
 
 fn accepted_readings(entries: [Entry], night: Night) -> List<Permille> {
   entries.filter(it => it.id.night == night and it.verdict == :accepted).map(it => it.efficiency)
@@ -86,6 +118,7 @@ fn accepted_readings(entries: [Entry], night: Night) -> List<Permille> {
 
 pub fn Logbook.estimate(self, night: Night) -> Estimate? {
   spec rings = @entries.filter(it => it.id.night == night and it.verdict == :accepted)
+  claim result == estimate.from_readings(counted(@entries, night))
   claim (result is none) == (rings.size < 3)
   claim if result is some(found) {
     2 * (found.efficiency * rings.size - rings.sum(it => it.efficiency)).abs() <= rings.size
@@ -100,6 +133,27 @@ pub data Effect { entry: Entry, rings: Int, before: Estimate?, after: Estimate? 
 pub fn Logbook.effect_of(self, id: FlashId) -> Effect? {
   claim (result is none) == not @has_judged(id)
   claim if result is some(effect) { effect.entry.id == id }
+
+  // It's the night just before the verdict and just after, so later verdicts make no difference.
+  claim every index, entry in @entries {
+    if entry.id == id and result is some(effect) {
+      effect.entry == entry
+        and effect.rings == counted(@entries[..index + 1], id.night).size
+        and effect.before == estimate.from_readings(counted(@entries[..index], id.night))
+        and effect.after == estimate.from_readings(counted(@entries[..index + 1], id.night))
+    }
+  }
+
+  // An effect never shows an estimate from too few rings, or a rejected ring moving its night.
+  claim if result is some(effect) {
+    spec is_accepted = effect.entry.verdict == :accepted
+    (effect.after is none) == (effect.rings < 3)
+      and if is_accepted {
+        (effect.before is none) == (effect.rings <= 3)
+      } else {
+        effect.before == effect.after
+      }
+  }
 
   at = try @entries.find_where(entry => entry.id == id)
   readings = accepted_readings(@entries[..at + 1], id.night)

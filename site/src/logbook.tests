@@ -39,3 +39,9 @@ test "a saved logbook that has a ring twice can't be read" {
   expect json.try_decode<Logbook>(text) is not none
   expect json.try_decode<Logbook>(text.replace(`"number":2`, `"number":1`)) is none
 }
+
+test "a finished run is still finished when it's been saved and read back" {
+  var book = logbook_of(accepted(1, [800]))
+  book.finish()
+  expect json.try_decode<Logbook>(json.encode(book))?.is_finished == true
+}

@@ -25,12 +25,21 @@ pub fn columns(book: Logbook) -> List<Column> {
 
 fn column(book: Logbook, night: Night) -> Column {
   claim result.night == night and result.estimate == book.estimate(night)
+  claim result.judged == book.entries.count(it => it.id.night == night)
+  claim result.accepted
+    == book.entries.count(it => it.id.night == night and it.verdict == :accepted)
+
+  // An estimate comes with one dot for each ring that it was worked out from, and no others.
+  claim if result.estimate is not none {
+    result.dots == logbook.counted(book.entries, night) and result.dots.size == result.accepted
+  }
 
   // A dot or two would pass for an estimate, so a night with too few rings has nothing plotted.
   claim if book.readings(night).size < 3 { result.estimate is none and result.dots.is_empty() }
 
   // The truth would give away what a good ring should read, so it waits until judging is over.
   claim (result.truth is none) == (queue.next(book) is not none)
+  claim if result.truth is some(real) { real == run.mirrors(book.seed).efficiency(night) }
 
   readings = book.readings(night)
   found = book.estimate(night)

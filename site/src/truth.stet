@@ -1,6 +1,7 @@
 // What really happened to the mirrors. It would give away what a good ring should read, so the page
 // can only have it from here, once judging is over.
-import ./logbook { Logbook }
+import ./flash { Flash }
+import ./logbook { Logbook, Verdict }
 import ./queue
 import ./run { FlashId, Mirrors }
 
@@ -9,4 +10,12 @@ pub fn revealed(book: Logbook) -> Mirrors? {
   claim if result is some(mirrors) { mirrors == run.mirrors(book.seed) }
 
   if queue.next(book) is none { run.mirrors(book.seed) } else { none }
+}
+
+// Once the truth is out, no verdict can be given in the light of it.
+pub fn ends_the_judging(edit book: Logbook, flash: Flash, verdict: Verdict) -> Bool {
+  claim result
+
+  if revealed(book) is none { return true }
+  not book.judge(flash, verdict)
 }
