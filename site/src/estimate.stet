@@ -13,7 +13,11 @@ pub const settled_error = 20
 // Both are in tenths of a percentage point, and `error` is the mean's standard error.
 pub data Estimate { efficiency: Permille, error: Int }
 
-pub fn Estimate.is_settled(self) -> Bool { @error <= settled_error }
+pub fn Estimate.is_settled(self) -> Bool {
+  claim result == (@error <= 20)
+
+  @error <= settled_error
+}
 
 pub fn from_readings(readings: [Permille]) -> Estimate? {
   claim (result is none) == (readings.size < 3)
@@ -23,18 +27,80 @@ pub fn from_readings(readings: [Permille]) -> Estimate? {
     2 * (found.efficiency * readings.size - readings.sum(it => it)).abs() <= readings.size
   }
 
+  // The error is the nearest whole number to the exact standard error, with a half going up.
+  claim if result is some(found) {
+    error_reaches(readings, 2 * found.error - 1)
+      and not error_reaches(readings, 2 * found.error + 1)
+  }
+
   count = readings.size
   if count < fewest_rings { return none }
-  mean = (readings.sum(it => it) + count / 2) / count
-  variance = readings.sum(it => (it - mean) * (it - mean)) / (count - 1)
-  Estimate {
-    efficiency: mean,
-    error: rounded_root(max(variance, usual_scatter * usual_scatter), count),
-  }
+  total = readings.sum(it => it)
+
+  // The variance is kept as a fraction, `spread / pairs`, since rounding it or the mean first could
+  // change the error's last digit.
+  spread = count * readings.sum(it => it * it) - total * total
+  pairs = count * (count - 1)
+  error = rounded_root(max(spread, usual_scatter * usual_scatter * pairs), pairs * count)
+  proof reaches_by_spread(readings, spread, 2 * error - 1)
+  proof reaches_by_spread(readings, spread, 2 * error + 1)
+  Estimate { efficiency: (total + count / 2) / count, error }
+}
+
+// Whether the mean's standard error is at least `halves / 2`, for rings that scatter by three
+// points or more. It's the textbook formula, squared and multiplied through so that nothing is
+// rounded.
+spec fn error_reaches(readings: [Permille], halves: Int) -> Bool {
+  n = readings.size
+  deviations = squared_deviations(readings, n, readings.sum(it => it))
+  halves <= 0
+    or halves * halves * n <= 4 * 30 * 30
+    or halves * halves * n * n * n * (n - 1) <= 4 * deviations
+}
+
+spec fn squared_deviations(readings: [Permille], scale: Int, center: Int) -> Int {
+  readings.sum(it => (scale * it - center) * (scale * it - center))
+}
+
+// The code's shortcut, which needs no mean, agrees with the textbook.
+proof fn reaches_by_spread(readings: [Permille], spread: Int, halves: Int) {
+  spec n = readings.size
+  spec total = readings.sum(it => it)
+
+  require n >= 2, spread == n * readings.sum(it => it * it) - total * total
+
+  claim error_reaches(readings, halves)
+    == (halves <= 0 or halves * halves * (n * (n - 1) * n) <= 4 * max(spread, 900 * (n * (n - 1))))
+
+  squares_expand(readings, n, total)
+  prove squared_deviations(readings, n, total) == n * spread
+  scaling_keeps_order(halves * halves * n, 3600, n * (n - 1))
+  scaling_keeps_order(halves * halves * (n * (n - 1) * n), 4 * spread, n)
+}
+
+proof fn scaling_keeps_order(a: Int, b: Int, scale: Int) {
+  require scale > 0
+  claim (a <= b) == (a * scale <= b * scale)
+}
+
+proof fn squares_expand(readings: [Permille], scale: Int, center: Int) {
+  claim squared_deviations(readings, scale, center)
+    == scale * scale * readings.sum(it => it * it)
+      - 2 * scale * center * readings.sum(it => it)
+      + readings.size * center * center
+
+  if readings.size > 0 { squares_expand(readings[..readings.size - 1], scale, center) }
 }
 
 // The square root of a fraction, to the nearest whole number.
-fn rounded_root(above: Int, below: Int) -> Int { ((4 * above / below).isqrt() + 1) / 2 }
+fn rounded_root(above: Int, below: Int) -> Int {
+  require above >= 0, below > 0
+  claim result >= 0
+  claim result == 0 or (2 * result - 1) * (2 * result - 1) * below <= 4 * above
+  claim 4 * above < (2 * result + 1) * (2 * result + 1) * below
+
+  ((4 * above / below).isqrt() + 1) / 2
+}
 
 test "two rings give no estimate, and three do" {
   expect from_readings([]) is none
@@ -51,6 +117,21 @@ test "a wild ring widens the error" {
   // These deviate by 100, 100 and 200, so the variance is 30,000, and a third of that is 100
   // squared.
   expect from_readings([800, 800, 500]) == Estimate { efficiency: 700, error: 100 }
+}
+
+test "an error just under a half is rounded down" {
+  // Their standard error is 18.499. Measuring from the rounded mean, 801, would make it 18.5.
+  expect from_readings([748, 830, 805, 822]) == Estimate { efficiency: 801, error: 18 }
+}
+
+type NightOfReadings = List<Permille> where 3 <= it.size <= 20
+
+test "the error is the textbook's" (readings: NightOfReadings) {
+  count = F64(readings.size)
+  mean = readings.sum(it => F64(it)) / count
+  scatter = (readings.sum(it => (F64(it) - mean).powi(2)) / (count - 1.0)).sqrt()
+  found = from_readings(readings) else panic("there's no estimate")
+  expect (F64(found.error) - max(scatter, 30.0) / count.sqrt()).abs() <= 0.5 + 1e-9
 }
 
 test "a night is settled at two points of error, and not above" {
