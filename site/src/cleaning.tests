@@ -27,6 +27,16 @@ test "a dead pixel isn't taken for a lit one either" {
   expect kept([:dead, :light(9), :dead, :light(0)]) == []
 }
 
+test "a partner can lie in any of the six directions, but not round a corner" {
+  middle = Cell { column: 0, row: 0 }
+  way = camera.directions[each(0..6)]
+  line: List<(Cell, Reading)> = [(middle, Reading.light(6)), (way, Reading.dead)]
+  expect clean(Map.of(line + [(way.step(way), Reading.light(3))], it => it)).size == 2
+  for turn in camera.directions.filter(it => way.step(it).center().length() > 1.5 and it != way) {
+    expect clean(Map.of(line + [(way.step(turn), Reading.light(3))], it => it)).is_empty()
+  }
+}
+
 test "a row is cleaned as if its dead pixels had been cut out of it" (row: List<Reading>) {
   expect kept(row).map(column => row[column]) == {
     working = row.filter(reading => reading != :dead)
