@@ -15,9 +15,28 @@ pub fn next(book: Logbook) -> FlashId? {
     }
   }
 
+  // Only a more certain night is passed over for a later one.
+  claim if result is some(chosen) {
+    every waiting: FlashId {
+      if not book.has_judged(waiting) and waiting.night < chosen.night {
+        is_less_certain(book.estimate(chosen.night), book.estimate(waiting.night))
+      }
+    }
+  }
+
   if book.is_finished { return none }
   var chosen: FlashId? = none
   for night in 1..=run.night_count {
+    invariant if chosen is some(best) { best.night < night and not book.has_judged(best) }
+    invariant every waiting: FlashId {
+      if waiting.night < night and not book.has_judged(waiting) {
+        chosen is some(best)
+          and not is_less_certain(book.estimate(waiting.night), book.estimate(best.night))
+          and (best.night <= waiting.night
+            or is_less_certain(book.estimate(best.night), book.estimate(waiting.night)))
+      }
+    }
+
     candidate = first_waiting(book, night) else continue
     if chosen is some(best) and doubt(book, night) <= doubt(book, best.night) { continue }
     chosen = candidate
