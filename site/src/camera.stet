@@ -42,14 +42,38 @@ pub fn Cell.neighbors(self) -> List<Cell> { directions.map(direction => @step(di
 
 // Every cell that's at most this many steps from the middle.
 pub fn cells_within(steps: Int) -> List<Cell> {
+  claim every cell: Cell { result.has(cell) == is_within(cell, steps) }
+  claim every later in 0..result.size {
+    every earlier in 0..later { result[earlier] != result[later] }
+  }
+
   var found = List<Cell>()
   for row in -steps..=steps {
+    invariant is_listed_before(found, steps, row, -steps)
+
     for column in -steps..=steps {
+      invariant is_listed_before(found, steps, row, column)
+
       if (column + row).abs() <= steps { found.push(Cell { column, row }) }
     }
   }
 
   found
+}
+
+pub spec fn is_within(cell: Cell, steps: Int) -> Bool {
+  cell.column.abs() <= steps and cell.row.abs() <= steps and (cell.column + cell.row).abs() <= steps
+}
+
+// The cells that come before this place are each listed once, and no others are.
+spec fn is_listed_before(found: [Cell], steps: Int, row: Int, column: Int) -> Bool {
+  every cell: Cell {
+    found.has(cell)
+      == (is_within(cell, steps) and (cell.row < row or (cell.row == row and cell.column < column)))
+  }
+    and every later in 0..found.size {
+      every earlier in 0..later { found[earlier] != found[later] }
+    }
 }
 
 pub fn pixels() -> List<Cell> { cells_within(reach) }

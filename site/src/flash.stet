@@ -64,6 +64,28 @@ pub fn example_of(cause: Cause) -> Flash {
 }
 
 fn analyze(seed: Seed, id: FlashId, cause: Cause, image: Image) -> Flash? {
+  // Each figure comes from the image as the camera gave it, with nothing put in for dead pixels.
+  claim if result is some(flash) {
+    spec kept = cleaning.clean(image)
+    spec along = ring.samples_along(flash.circle, image, kept)
+    circle.fit(kept) is some(found)
+      and identical(found, flash.circle)
+      and ring.efficiency(along) == flash.findings.efficiency
+      and flash.stray_light
+        == quality.stray_light(flash.circle, kept, along, flash.findings.efficiency)
+      and flash.stretches.size == ring.sector_count
+      and every index, stretch in flash.stretches {
+        stretch.sector == quality.sector(quality.by_sector(along)[index])
+      }
+  }
+
+  claim if result is some(flash) {
+    flash.completeness == quality.completeness(flash.stretches.map(it => it.sector))
+      and every pixel in flash.pixels {
+        (pixel.look == :dead) == (image.get(pixel.cell) == some(:dead))
+      }
+  }
+
   hits = cleaning.clean(image)
   fitted = try circle.fit(hits)
   samples = ring.samples_along(fitted, image, hits)

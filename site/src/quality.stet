@@ -23,6 +23,9 @@ pub fn sector(samples: [Sample]) -> Sector {
 
 // The ring's pixels by sector, clockwise from the top.
 pub fn by_sector(samples: [Sample]) -> List<List<Sample>> {
+  claim result.size == ring.sector_count
+  claim every index, members in result { members == samples.filter(it => it.sector == index) }
+
   List.filled_by(ring.sector_count, index => samples.filter(sample => sample.sector == index))
 }
 
@@ -48,8 +51,40 @@ pub fn stray_light(
   samples: [Sample],
   efficiency: Permille,
 ) -> Percent {
+  spec off_ring = hits.sum(hit => if circle.touches(hit.cell.center()) { 0 } else { hit.light })
+  spec whole_ring = samples.sum(sample => sample.expected) * efficiency / 1_000_000
+  claim result == if off_ring == 0 { 0 } else { 100 * off_ring / (off_ring + whole_ring) }
+
   stray = hits.filter(hit => not circle.touches(hit.cell.center())).sum(hit => hit.light)
   if stray == 0 { return 0 }
   on_ring = samples.sum(sample => sample.expected) * efficiency / 1_000_000
   100 * stray / (stray + on_ring)
+}
+
+// Dead pixels on a ring never make its stray light look larger. If each pixel would have had the
+// same share of its light, the figure is just what it would be if they all worked.
+pub proof fn dead_pixels_add_no_stray_light(
+  circle: Circle,
+  hits: [Hit],
+  working: [Sample],
+  damaged: [Sample],
+  share: Permille,
+) {
+  require every sample in working {
+    sample.reading is :light(light) and light * 1_000_000 == share * sample.expected
+  }
+
+  require damaged.size == working.size
+  require every index, sample in damaged {
+    sample.expected == working[index].expected
+      and (sample.reading == :dead or sample.reading == working[index].reading)
+  }
+
+  claim if ring.efficiency(damaged) is some(found)
+      and stray_light(circle, hits, damaged, found) returns shown
+      and stray_light(circle, hits, working, share) returns fair {
+    shown == fair
+  }
+
+  ring.dead_pixels_never_dim(damaged, share)
 }

@@ -1,6 +1,6 @@
 // What a muon's ring looks like through perfect mirrors, and how a real one compares.
 import math { tau }
-import ./camera { Image, Reading }
+import ./camera { Cell, Image, Reading }
 import ./circle { Circle }
 import ./cleaning { Hit }
 import ./point { Point }
@@ -20,7 +20,7 @@ pub type Permille = Int where 0 <= it <= 9999
 
 // One pixel along a ring. `expected` is what perfect mirrors would give it, in thousandths of a
 // photon, and `is_kept` says whether cleaning kept it.
-pub data Sample { sector: Int, reading: Reading, expected: Size, is_kept: Bool }
+pub data Sample { cell: Cell, sector: Int, reading: Reading, expected: Size, is_kept: Bool }
 
 // The photons that perfect mirrors would put in a pixel right on a ring's line.
 pub fn peak_light() -> F64 { photons_per_length * camera.row_height / (blur * tau.sqrt()) }
@@ -34,17 +34,50 @@ pub fn ideal_light(circle: Circle, point: Point) -> F64 {
 // The pixels along a circle. Light that fell past the camera's edge is lost, so a ring that's cut
 // off there is incomplete, and a cell out there reads zero.
 pub fn samples_along(circle: Circle, image: Image, hits: [Hit]) -> List<Sample> {
+  // A dead pixel stays dead, and a working one has the light that it measured.
+  claim every sample in result {
+    if image.get(sample.cell) is some(reading) {
+      sample.reading == reading
+    } else {
+      sample.reading == :light(0)
+    }
+  }
+
+  claim every sample in result { sample.is_kept == hits.any(hit => hit.cell == sample.cell) }
+
+  // Which pixels are on the ring, and what they're due, doesn't depend on whether they work.
+  claim every cell: Cell {
+    result.any(sample => sample.cell == cell)
+      == (camera.is_within(cell, 2 * camera.reach) and circle.touches(cell.center()))
+  }
+
+  claim every later in 0..result.size {
+    every earlier in 0..later { result[earlier].cell != result[later].cell }
+  }
+
+  claim every sample in result {
+    sample.expected == light_due(circle, sample.cell)
+      and sample.sector == sector_of(sample.cell.center() - circle.center)
+  }
+
   kept = Set.of(hits.map(hit => hit.cell))
   cells = camera.cells_within(2 * camera.reach).filter(cell => circle.touches(cell.center()))
   cells.map(cell => Sample {
+    cell,
     sector: sector_of(cell.center() - circle.center),
     reading: image.get(cell) else :light(0),
-    expected: (1000.0 * ideal_light(circle, cell.center())).round().to_int_clamped(0, 1_000_000),
+    expected: light_due(circle, cell),
     is_kept: kept.has(cell),
   })
 }
 
+fn light_due(circle: Circle, cell: Cell) -> Size {
+  (1000.0 * ideal_light(circle, cell.center())).round().to_int_clamped(0, 1_000_000)
+}
+
 fn sector_of(offset: Point) -> Int {
+  claim 0 <= result < sector_count
+
   (offset.angle() / tau * F64(sector_count)).floor().to_int_clamped(0, sector_count - 1)
 }
 

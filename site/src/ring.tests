@@ -8,7 +8,13 @@ fn read(circle: Circle, image: Image) -> Permille? {
 fn is_near(found: Permille?, wanted: Int) -> Bool { ((found else 0) - wanted).abs() <= 10 }
 
 fn sample(reading: Reading, photons: Size) -> Sample {
-  Sample { sector: 0, reading, expected: photons * 1000, is_kept: true }
+  Sample {
+    cell: Cell { column: 0, row: 0 },
+    sector: 0,
+    reading,
+    expected: photons * 1000,
+    is_kept: true,
+  }
 }
 
 test "efficiency is the light that came, over the light that was due" {
