@@ -32,6 +32,8 @@ pub type Flash {
   pub readonly circle: Circle,
   pub readonly stretches: List<Stretch>,
   pub readonly completeness: Percent,
+  // How low the completeness could be, if it may have passed the advice only by dead pixels.
+  pub readonly doubt: Percent?,
   pub readonly stray_light: Percent,
   findings: Findings,
 }
@@ -73,6 +75,7 @@ fn analyze(seed: Seed, id: FlashId, cause: Cause, image: Image) -> Flash? {
       and ring.efficiency(along) == flash.findings.efficiency
       and flash.stray_light
         == quality.stray_light(flash.circle, kept, along, flash.findings.efficiency)
+      and flash.doubt == quality.doubt(quality.by_sector(along))
       and flash.stretches.size == ring.sector_count
       and every index, stretch in flash.stretches {
         stretch.sector == quality.sector(quality.by_sector(along)[index])
@@ -104,6 +107,7 @@ fn analyze(seed: Seed, id: FlashId, cause: Cause, image: Image) -> Flash? {
     circle: fitted,
     stretches,
     completeness: quality.completeness(stretches.map(it => it.sector)),
+    doubt: quality.doubt(sectors),
     stray_light: quality.stray_light(fitted, hits, samples, efficiency),
     findings: Findings { efficiency, cause },
   }

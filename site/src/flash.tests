@@ -37,7 +37,7 @@ test "whole rings read true, scatter by three points, and nearly all pass the ad
   whole = survey().filter(it => it.findings.cause == :whole)
   expect mean_error(whole).abs() <= 4
   expect 27 <= (whole.sum(it => it.error().pow(2)) / whole.size).isqrt() <= 33
-  expect whole.count(it => it.follows_advice()) >= whole.size * 97 / 100
+  expect whole.count(it => it.follows_advice() and it.doubt is none) >= whole.size * 97 / 100
 }
 
 test "whole rings read true where dead pixels hide a sector" {
@@ -66,6 +66,51 @@ test "a flawed flash that passes the advice still shows a bump or a dip" {
       expect flash.stretches.any(it => it.strength > 1.6 or it.sector == :gap)
     }
   }
+}
+
+// The flashes of one kind in forty runs, each beside the same light on a camera with no dead
+// pixels.
+fn twins(cause: Cause) -> List<(Flash, Flash)> {
+  var pairs = List<(Flash, Flash)>()
+  for seed in u32(100)..140 {
+    for night in run.nights() {
+      for number in 1..=run.flashes_per_night {
+        id = FlashId { night, number }
+        if sky.cause_of(seed, id) != cause { continue }
+        var rng = run.flash_rng(seed, id)
+        efficiency = F64(run.mirrors(seed).efficiency(night)) / 1000.0
+        pairs.push((observe(seed, id), analyzed(sky.expose(edit rng, cause, efficiency, Set()))))
+      }
+    }
+  }
+
+  pairs
+}
+
+test "dead pixels raise a broken arc's completeness, but don't get it a check mark" {
+  set_time_limit(120s)
+  arcs = twins(:arc)
+  expect arcs.size == 800
+  rises = arcs.map(((seen, twin)) => seen.completeness - twin.completeness)
+  expect rises.max() == 26 and rises.sum() / arcs.size == 3
+  expect arcs.count(((_, twin)) => twin.follows_advice()) == 12
+
+  passing = arcs.filter(((seen, _)) => seen.follows_advice())
+  checked = passing.filter(((seen, _)) => seen.doubt is none)
+  expect (passing.size, checked.size) == (45, 5)
+  expect checked.all(((_, twin)) => twin.follows_advice())
+}
+
+test "stray light that lands on dead pixels lets a few more showers pass the advice" {
+  set_time_limit(120s)
+  showers = twins(:shower_on_top)
+  expect showers.count(((seen, _)) => seen.follows_advice()) == 196
+  expect showers.count(((_, twin)) => twin.follows_advice()) == 171
+}
+
+test "an arc whose whole break is in missing sectors is in doubt" {
+  arc = observe(110, FlashId { night: 8, number: 7 })
+  expect arc.findings.cause == :arc and arc.completeness == 100 and arc.doubt == 87
 }
 
 test "a flash is the same whenever it's made" (seed: Seed, id: FlashId) {
@@ -107,6 +152,6 @@ test "a patch of dead pixels on a ring changes none of its figures" {
   flash = analyzed(with_dead(ring_image(middle_ring, 0.8), it => (it - patch).length() < 2.2))
   expect flash.pixels.count(it => it.look == :dead) >= 14
   expect flash.circle.center.length() < 0.05 and (flash.circle.radius - 7.0).abs() < 0.05
-  expect flash.completeness == 100 and flash.stray_light == 0
+  expect flash.completeness == 100 and flash.doubt is none and flash.stray_light == 0
   expect (flash.findings.efficiency - 800).abs() <= 10
 }

@@ -38,9 +38,52 @@ pub fn completeness(sectors: [Sector]) -> Percent {
   // Only a real gap keeps a ring from being complete.
   claim (result == 100) == (sectors.has(:lit) and not sectors.has(:gap))
 
+  // Leaving out the missing sectors does no more for a ring than lighting them would.
+  claim result * sectors.size <= 100 * (sectors.size - gap_count)
+
   lit = sectors.count(it => it == :lit)
   if lit == 0 { return 0 }
   100 * lit / (lit + sectors.count(it => it == :gap))
+}
+
+// One dead pixel makes an unlit sector missing, even if the rest of it is dark. That can lift a
+// broken ring's completeness past the advice. So if a ring is seen to be broken, and passes only
+// because its missing sectors are left out, this is the least that its completeness could be.
+pub fn doubt(sectors: [List<Sample>]) -> Percent? {
+  spec shown = completeness(sectors.map(it => sector(it)))
+  spec lit_count = sectors.count(it => sector(it) == :lit)
+
+  // A ring that's seen to be broken never passes on the strength of sectors that nobody saw.
+  claim if shown >= 90 and result is none and sectors.any(it => is_seen_dark(it)) {
+    100 * lit_count >= 90 * sectors.size
+  }
+
+  // Dead pixels alone never put a ring in doubt.
+  claim if result is some(lowest) {
+    sectors.any(it => is_seen_dark(it))
+      and lowest == 100 * lit_count / sectors.size
+      and lowest < 90 <= shown
+  }
+
+  if not sectors.any(it => is_seen_dark(it)) { return none }
+  found = sectors.map(it => sector(it))
+  lowest = 100 * found.count(it => it == :lit) / found.size
+  if lowest < least_completeness <= completeness(found) { lowest } else { none }
+}
+
+// Whether a sector is unlit, going by working pixels that were due most of its light.
+fn is_seen_dark(samples: [Sample]) -> Bool {
+  spec due_to_dead = samples.sum(it => if it.reading == :dead { it.expected } else { 0 })
+  spec due = samples.sum(it => it.expected)
+  claim result
+    == (sector(samples) == :gap or (sector(samples) == :missing and 2 * due_to_dead < due))
+
+  match sector(samples) {
+    :lit => false
+    :gap => true
+    :missing =>
+      2 * samples.filter(it => it.is_dead()).sum(it => it.expected) < samples.sum(it => it.expected)
+  }
 }
 
 // The share of the flash's light that's off the ring. The ring's own light is worked out from its

@@ -42,6 +42,26 @@ test "missing sectors count neither for a ring nor against it" {
   expect completeness([]) == 0
 }
 
+fn doubt_in(image: Image) -> Percent? {
+  doubt(by_sector(ring.samples_along(middle_ring, image, cleaning.clean(image))))
+}
+
+test "a dark quarter with one dead pixel in each sector reads as complete, but is in doubt" {
+  var image = with_reading(ring_image(middle_ring, 0.8), :light(0), is_top_right)
+  for samples in by_sector(ring.samples_along(middle_ring, image, []))[..6] {
+    image[(samples.min_by(it => it.expected) else panic("a sector has pixels")).cell] = :dead
+  }
+
+  expect completeness(sectors_in(image)) == 100
+  expect doubt_in(image) == 75
+}
+
+test "there's no doubt about a ring that's only dead, or one that plainly misses the advice" {
+  expect doubt_in(with_dead(ring_image(middle_ring, 0.8), is_top_right)) is none
+  expect doubt_in(with_reading(ring_image(middle_ring, 0.8), :light(0), is_top_right)) is none
+  expect doubt([]) is none
+}
+
 test "stray light is the share that's off the ring" {
   // The ring has 30 * 44 * 0.8 = 1,056 photons, and 700 / 1,756 is 39.9%.
   expect 39 <= stray_in(with_shower(ring_image(middle_ring, 0.8))) <= 40

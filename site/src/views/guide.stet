@@ -46,7 +46,9 @@ view Background() {
       <h3>"What's a dead pixel worth?"</h3>
       <p>
         "Nothing either way. It's left out of the fit, and out of both the light that came and the "
-        "light that was due. A stretch of ring that it hides is drawn in dashes, and isn't a gap."
+        "light that was due. A stretch of ring that it hides is drawn in dashes, and isn't a gap. "
+        "But where working pixels show a break, the dashes may hide more of it, and its "
+        "completeness gets a question mark."
       </p>
     </section>
     <section>

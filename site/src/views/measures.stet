@@ -8,8 +8,15 @@ pub view Measures(flash: Flash) {
     <Gauge
       label="Completeness"
       percent={flash.completeness}
-      advice="Good from {least_completeness}%"
+      advice={
+        if flash.doubt is some(lowest) {
+          "May be as low as {lowest}%"
+        } else {
+          "Good from {least_completeness}%"
+        }
+      }
       good={(least_completeness, 100)}
+      is_in_doubt={flash.doubt is not none}
     />
     <Gauge
       label="Stray light"
@@ -21,15 +28,22 @@ pub view Measures(flash: Flash) {
   </div>
 }
 
-view Gauge(label: Str, percent: Percent, advice: Str, good: (Int, Int)) {
+view Gauge(label: Str, percent: Percent, advice: Str, good: (Int, Int), is_in_doubt: Bool = false) {
   (low, high) = good
 
   is_good = low <= percent <= high
+  icon = if is_in_doubt {
+    icons.circle_question_mark
+  } else if is_good {
+    icons.check
+  } else {
+    icons.triangle_alert
+  }
 
-  <div class="gauge" class.poor={not is_good}>
+  <div class="gauge" class.poor={not is_good} class.doubtful={is_in_doubt}>
     <h3>{label}</h3>
     <strong>
-      "{percent}%"<Icon name={if is_good { icons.check } else { icons.triangle_alert }}/>
+      "{percent}%"<Icon name={icon}/>
     </strong>
     <div class="track" aria-hidden="true">
       <div class="zone" style.left="{low}%" style.width="{high - low}%"></div>

@@ -32,3 +32,17 @@ test "a flash with no stray light at all is marked as good" {
   expect text_of(tab, ".gauge strong") == "100% | 0%"
   expect tab.count(css(".gauge.poor")) == 0
 }
+
+test "an arc that passes only by its missing sectors is marked as in doubt" {
+  // This flash has 20 lit sectors, 2 gaps and 2 missing, which is 20 of 22 or else 20 of 24.
+  tab = open_with(run.nights()[..8].flat_map(night => rejected(night, 20)) + rejected(9, 7))
+  expect text_of(tab, ".gauge.doubtful") == "Completeness 90% May be as low as 83%"
+  doubtful_mark = tab.attribute(css(".doubtful path:nth-of-type(1)"), "d")
+  expect doubtful_mark != tab.attribute(css(".gauge:not(.doubtful) path"), "d")
+}
+
+test "a whole ring with a missing sector isn't in doubt" {
+  tab = open_with(rejected(1, 4))
+  expect tab.count(css(".bar.missing")) == 1 and tab.count(css(".doubtful")) == 0
+  expect text_of(tab, ".gauge small") == "Good from 90% | Good up to 5%"
+}
