@@ -34,6 +34,8 @@ main { display: grid; grid-template-columns: minmax(0, 1fr); gap: 1rem; }
 
 .panel { min-width: 0; padding: 1rem 1.25rem; border: 1px solid var(--border); border-radius: 0.9rem; background: var(--card); }
 
+.unsaved { flex-wrap: wrap; align-items: center; margin: 0; }
+
 h2 { margin: 0; font-family: var(--font-heading); font-size: 1.35rem; }
 h3 { margin: 0; color: var(--muted-foreground); font-size: 0.85rem; font-weight: 500; }
 hgroup p { margin: 0; color: var(--muted-foreground); font-size: 0.875rem; }

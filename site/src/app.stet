@@ -1,3 +1,4 @@
+import router
 import widgets/dialog
 import widgets/tabs
 import widgets/tooltips
@@ -47,12 +48,27 @@ view Page() {
       if desk.is_unreadable {
         <p class="alert warning">"Your saved logbook couldn't be read, so this is a new run."</p>
       }
+      if desk.is_unsaved { <Unsaved/> }
       <Workbench/>
       <Shelf/>
     </main>
     <tooltips.Tooltips/>
     <dialog.ConfirmDialog/>
   </div>
+}
+
+// A reload would undo verdicts whose effects have been seen, so the browser asks first.
+view Unsaved() {
+  task guard_unsaved {
+    await router.ask_before_leaving("Leave, and lose what isn't saved?")
+  }
+
+  <p class="alert warning unsaved">
+    "Your run isn't being saved. This browser's storage may be full, or another tab may have gone "
+    "ahead. If you reload or leave, the run goes back to its last save, and the flashes that you've "
+    "judged since come up again. "
+    <button on.click={desk.save_again()}>"Try to save again"</button>
+  </p>
 }
 
 view Workbench() {

@@ -21,6 +21,9 @@ pub live waiting = queue.next(@book)
 pub live mirrors = truth.revealed(@book)
 pub live is_unreadable = @saved.is_unreadable
 
+// The browser refused the last save, so this tab has the only copy of what's been done since.
+pub live is_unsaved = @saved.has_failed
+
 // The queue is on the least certain night that has flashes left. Once that one is settled, the rest
 // of those are too.
 pub live is_good_enough = @nights.any(it => it.night == @waiting?.night and it.is_settled())
@@ -43,6 +46,10 @@ pub fn new_run() -> Logbook {
 pub fn judge(verdict: Verdict) {
   judged = @shown else return
   if @saved.change(it => it.judge(judged, verdict)) { @just_judged = judged.id }
+}
+
+pub fn save_again() {
+  @saved.change(_ => {})
 }
 
 pub fn show_next() { @just_judged = none }

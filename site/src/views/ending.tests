@@ -58,6 +58,17 @@ test "a run that's finished while an effect is showing stays finished after a re
   expect tab.is_visible(css(".ending")) and tab.count(css(".verdicts")) == 0
 }
 
+test "a finish that couldn't be saved says so, and lasts once it's saved again" {
+  tab = open_with([])
+  tab.set_storage_full(true)
+  finish(tab)
+  expect tab.is_visible(css(".ending")) and tab.is_visible(css(".unsaved"))
+  tab.set_storage_full(false)
+  tab.click("Try to save again")
+  tab.reload()
+  expect tab.is_visible(css(".ending")) and tab.count(css(".unsaved")) == 0
+}
+
 test "the last flash shows its effect before the results" {
   tab = open_with(run.nights()[..9].flat_map(night => rejected(night, 20)) + rejected(10, 19))
   expect heading(tab) == "Night 10, flash 20"

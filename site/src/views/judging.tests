@@ -141,6 +141,55 @@ test "judging goes on when the browser's storage is full" {
   expect text_of(tab, ".effect") == "Night 1 has 2 of the 3 rings that it needs."
 }
 
+test "while storage is full, the page says what a reload will lose, and the browser asks first" {
+  tab = open_with([])
+  work_through(tab, ["Reject"])
+  tab.reload()
+  expect tab.count(css(".unsaved")) == 0 and tab.browser_messages().is_empty()
+  tab.set_storage_full(true)
+  tab.click("Accept")
+  expect text_of(tab, ".reading") == "81.0%"
+  expect tab.has_text(css(".unsaved"), "the flashes that you've judged since come up again")
+  tab.reload()
+  expect tab.browser_messages() == ["Leave site?"]
+
+  // This is the limit that README.md gives. The lost verdict leaves no trace, so it still counts
+  // once.
+  expect heading(tab) == "Night 1, flash 2" and tab.is_visible(css(".sealed"))
+  tab.click("Accept")
+  expect text_of(tab, ".effect") == "Night 1 has 1 of the 3 rings that it needs."
+}
+
+test "verdicts that couldn't be saved are kept once there's room" {
+  tab = open_with([])
+  tab.set_storage_full(true)
+  work_through(tab, ["Accept", "Accept"])
+  tab.click("Try to save again")
+  expect tab.count(css(".unsaved")) == 1
+  tab.set_storage_full(false)
+  is_retried = each(false, true)
+  tab.click(if is_retried { "Try to save again" } else { "Reject" })
+  expect tab.count(css(".unsaved")) == 0
+  tab.reload()
+  expect tab.browser_messages().is_empty()
+  expect heading(tab) == if is_retried { "Night 1, flash 3" } else { "Night 1, flash 4" }
+  expect tab.texts(css(".figure"))[0] == "2 of 3"
+}
+
+test "a tab that couldn't save doesn't overwrite another tab's verdict on the same flash" {
+  behind = open_with([])
+  behind.set_storage_full(true)
+  work_through(behind, ["Accept"])
+  behind.set_storage_full(false)
+  ahead = open_tab("/")
+  work_through(ahead, ["Reject"])
+  saved = ahead.stored(:local, "logbook")
+  behind.click(each("Try to save again", "Accept"))
+  expect ahead.stored(:local, "logbook") == saved and behind.is_visible(css(".unsaved"))
+  behind.reload()
+  expect heading(behind) == "Night 1, flash 2" and behind.texts(css(".figure"))[0] == "0 of 3"
+}
+
 test "A, R and N do what the buttons do, and nothing out of turn" {
   tab = open_with([])
   for key in ["n", "r", "a", "r"] { tab.press(key) }
