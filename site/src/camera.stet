@@ -49,8 +49,6 @@ pub fn cells_within(steps: Int) -> List<Cell> {
 
   var found = List<Cell>()
   for row in -steps..=steps {
-    invariant is_listed_before(found, steps, row, -steps)
-
     for column in -steps..=steps {
       invariant is_listed_before(found, steps, row, column)
 

@@ -70,10 +70,7 @@ fn light_beside(image: Image, cell: Cell, direction: Cell) -> Int? {
 
     prove reading_at(image, cell, direction, taken) == image.get(next)
     match try image.get(next) {
-      :light(light) => {
-        prove light_across_dead(image, cell, direction, Steps { count: taken }) == light
-        return light
-      }
+      :light(light) => return light
       :dead => next = next.step(direction)
     }
 

@@ -74,13 +74,6 @@ proof fn reaches_by_spread(readings: [Permille], spread: Int, halves: Int) {
 
   squares_expand(readings, n, total)
   prove squared_deviations(readings, n, total) == n * spread
-  scaling_keeps_order(halves * halves * n, 3600, n * (n - 1))
-  scaling_keeps_order(halves * halves * (n * (n - 1) * n), 4 * spread, n)
-}
-
-proof fn scaling_keeps_order(a: Int, b: Int, scale: Int) {
-  require scale > 0
-  claim (a <= b) == (a * scale <= b * scale)
 }
 
 proof fn squares_expand(readings: [Permille], scale: Int, center: Int) {

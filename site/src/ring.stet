@@ -116,6 +116,5 @@ pub proof fn dead_pixels_never_dim(samples: [Sample], share: Permille) {
 
   claim if efficiency(samples) is some(found) { found == share }
 
-  proof sum_scaled(samples, 1_000_000, light_if_working, it => 1_000_000 * light_if_working(it))
   proof sum_scaled(samples, share, expected_if_working, it => 1_000_000 * light_if_working(it))
 }
