@@ -19,31 +19,62 @@ It's written in Stet, whose pages are experimental. It has been tried only in Ch
     stet test           # runs the tests, some of them in Chromium
     stet release        # writes the site to site/dist
 
+## An open question
+
+Should a sector be a gap if its working pixels are dark, though it has a dead one too? Today it's
+missing, since the brief says that a dead pixel is never dark, and that pixel might have been the lit
+one. But this flatters broken rings. Beside the same light on a camera with no dead pixels, 800 arcs
+read 3 points more complete on average, and 26 at worst. 45 of them meet the advice, where 12 would.
+
+So the figure stays, and a ring that's seen to be broken gets a question mark, and no check mark, if
+it passes only by its missing sectors. That leaves 5 of the 45, which would all have passed anyway.
+
 ## The rules that it keeps
 
-The proofs are about the code that works things out. What the page draws from that is only tested.
+The proofs are about the code that works things out, and about calls that return. None rules out a
+panic. What the page draws from that code, and what the browser saves, is only tested.
 
 **Dead pixels are missing, and never dark.**
-- Proved: cleaning keeps only light that a working pixel measured. A ring reads just as it would
-  without its dead pixels, and if the rest all have the same share of their light, it reads exactly
-  that share. A sector that has a dead pixel is never a gap, and missing sectors are left out of
-  the completeness.
-- Only tested: that cleaning looks past dead pixels for a neighbor, that they hardly move the fit or
-  the stray light, and picking out the pixels that lie along a ring.
+- Proved of cleaning: it keeps a working pixel exactly when it has a partner, which is the nearest
+  working pixel in one of six directions. One of the two needs six photons, and the other three.
+- Proved of the reading: each pixel along the fitted circle is taken once, and a dead one stays dead.
+  A ring reads just as it would without its dead pixels, and if the rest all have the same share of
+  their light, it reads exactly that share.
+- Proved of the stray light: it's set against the whole ring's light, including what its dead pixels
+  were due. So they don't change the figure for a ring that's evenly lit, given the same circle and
+  the same light off it.
+- Proved of the completeness: a sector that has a dead pixel is never a gap, and missing sectors are
+  left out. A ring is *seen to be broken* if it has a gap, or an unlit sector whose working pixels
+  were due most of its light. If such a ring reads 90% or more, it's in doubt unless 90% of all its
+  sectors are lit. No other ring is ever in doubt.
+- Proved: a flash's figures come from its image by just those steps.
+- Only tested: the geometry (the six directions, which pixels touch a circle, their sectors and the
+  light that they're due), that dead pixels hardly move the fit, and the surveys in this file.
 
 **A flash's effect is hidden until it's judged.**
-- Checked by the compiler: the page can get at a flash's sealed reading only through the function
-  that records verdicts.
-- Proved: a flash has no effect to show until it's in the logbook. A logbook's verdicts are never
-  changed or removed, though a new run replaces the whole logbook. The chart has no real
-  efficiencies while a flash can still be judged.
+- Checked by the compiler: the page gets at a flash's reading and cause only by a verdict at the
+  desk, and at the real efficiencies only through the saved logbook. It can't call the code that
+  works them out, or judge or finish a spare logbook. See site/src/app.stet and package.stet.
+- Proved: what a flash shows follows from its image, whatever its cause. It has no effect to show
+  until it's in the logbook. Its effect then has its night's count of rings, and the estimates just
+  before and after that verdict. A rejected ring moves nothing.
+- Proved: no method of a logbook changes or removes a verdict, or changes a finished run at all. The
+  truth is given only once a run is finished or all judged, and no verdict is taken after that. A new
+  run replaces the whole logbook.
 - Only tested: that dim and bright rings are drawn alike. Each picture is scaled to its own ring,
   though the noise does look a little stronger beside a dim one.
+- Where it stops: the code in desk.stet, and the code that makes and measures a flash, is inside the
+  seal. Everything follows from the saved seed, so someone who copies the formulas can work it out.
+- **A verdict or a finish is final only once it's saved.** If the browser's storage is full, judging
+  goes on, but a reload goes back to the last save. Flashes whose effects have been seen are then
+  sealed again, and a finished run reopens. The page says so until a save works, and the browser asks
+  before a reload, though a phone may not. If another tab saves meanwhile, that tab's verdicts stand.
 
 **A night with too few accepted rings shows no estimate.**
-- Proved: a night has an estimate exactly when it has three or more accepted rings, and it's their
-  mean. With fewer, the chart is given no estimate and no single readings to plot.
-- Only tested: the size of the error.
+- Proved: a night has an estimate exactly when it has three or more accepted rings. It's their mean,
+  and its error is their standard error as described below, each to the nearest tenth of a point.
+- Proved: the chart is given each night's count of accepted rings. With an estimate it gets one dot
+  for each of them, and without one it gets no dots. An effect has no estimate from fewer, either.
 
 **Each ring counts once.**
 - Proved: no flash is in the logbook twice. Accepting one adds its reading to its own night, and
@@ -53,12 +84,13 @@ The proofs are about the code that works things out. What the page draws from th
 
 **The queue favors the least certain night.**
 - Proved: the next flash is one that hasn't been judged, and no night with flashes left is less
-  certain than its night. The queue is empty only when all are judged or the run is finished.
-- Only tested: that a tie goes to the earliest night.
+  certain than its night. A tie goes to the earliest night. The queue is empty exactly when all are
+  judged or the run is finished.
 
-It's also proved that the page asks before it finishes a run or starts another. Making up flashes,
-the accuracy of the fit and the figures in the results are only tested. Over 600 flashes, whole
-rings read within half a point of the truth on average.
+It's also proved that the page asks before it finishes a run or starts another, and that a new run is
+never the field guide's. Making up flashes, the accuracy of the fit, the chart's axis and the figures
+in the results are only tested. Over 600 flashes, whole rings read within half a point of the truth
+on average.
 
 ## Where the brief was silent
 
@@ -67,7 +99,8 @@ rings read within half a point of the truth on average.
 - A night's error is the standard error of its mean, taking its rings to scatter by at least three
   points. It's settled at two points. A night has 20 flashes, so bad verdicts can leave it unsettled.
 - Light that falls past the camera's edge is lost, so a ring that's cut off there is incomplete.
-- Stray light that lands on a dead pixel isn't known, and nothing is guessed for it.
+- Stray light that lands on a dead pixel isn't known, and nothing is guessed for it. Of 400
+  showers on a ring, 196 meet the advice, where 171 would with no dead pixels.
 
 ## The code
 
@@ -77,7 +110,7 @@ It's all in site/src, with each file's tests beside it.
 |-|-|
 | run, sky | Make up the mirrors, the dead pixels and the flashes from a seed |
 | camera, cleaning, circle, ring, quality, flash | Take an image to a fitted ring, its figures and its sealed reading |
-| logbook, estimate, queue | Keep the verdicts, estimate each night and choose the next flash |
+| logbook, estimate, queue, truth | Keep the verdicts, estimate each night, choose the next flash and hold back the truth |
 | plot, report, outlines, wording | Work out what's shown |
 | desk | Holds the page's state, and saves it |
 | app, views/ | Draw the page |
