@@ -155,3 +155,9 @@ test "a patch of dead pixels on a ring changes none of its figures" {
   expect flash.completeness == 100 and flash.doubt is none and flash.stray_light == 0
   expect (flash.findings.efficiency - 800).abs() <= 10
 }
+
+test "a whole ring has no gap where its pixels glow, and only their partners are dead" {
+  whole = observe(103, FlashId { night: 4, number: 17 })
+  expect whole.findings.cause == :whole
+  expect (whole.completeness, whole.doubt) == (100, none)
+}
