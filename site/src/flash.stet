@@ -126,6 +126,21 @@ pub proof fn shows_only_its_image(
   }
 }
 
+// Dead pixels never make a gap. Along the same circle, a gap would still be one whatever they read.
+pub proof fn dead_pixels_make_no_gap(fitted: Circle, image: Image, mended: Image, index: Int) {
+  spec seen = ring.samples_along(fitted, image, cleaning.clean(image))
+  spec real = ring.samples_along(fitted, mended, cleaning.clean(mended))
+
+  require 0 <= index < ring.sector_count
+  require every cell: Cell {
+    image.get(cell) == some(:dead) or mended.get(cell) == image.get(cell)
+  }
+
+  claim if quality.sector(quality.by_sector(seen)[index]) == :gap {
+    quality.sector(quality.by_sector(real)[index]) == :gap
+  }
+}
+
 // The median efficiency of the lit sectors, which neither a gap nor a shower moves much.
 fn usual_efficiency(sectors: [List<Sample>]) -> F64? {
   lit = sectors.filter(it => quality.sector(it) == :lit)
