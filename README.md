@@ -24,10 +24,10 @@ It's written in Stet, whose pages are experimental. It has been tried only in Ch
 Should a sector be a gap if its working pixels are dark, though it has a dead one too? Today it's
 missing, since the brief says that a dead pixel is never dark, and that pixel might have been the lit
 one. But this flatters broken rings. Beside the same light on a camera with no dead pixels, 800 arcs
-read 3 points more complete on average, and 26 at worst. 45 of them meet the advice, where 12 would.
+read 3 points more complete on average, and 26 at worst. 46 of them meet the advice, where 12 would.
 
 So the figure stays, and a ring that's seen to be broken gets a question mark, and no check mark, if
-it passes only by its missing sectors. That leaves 5 of the 45, which would all have passed anyway.
+it passes only by its missing sectors. That leaves 5 of the 46, which would all have passed anyway.
 
 ## The rules that it keeps
 
@@ -43,10 +43,12 @@ panic. What the page draws from that code, and what the browser saves, is only t
 - Proved of the stray light: it's set against the whole ring's light, including what its dead pixels
   were due. So they don't change the figure for a ring that's evenly lit, given the same circle and
   the same light off it.
-- Proved of the completeness: a sector that has a dead pixel is never a gap, and missing sectors are
-  left out. A ring is *seen to be broken* if it has a gap, or an unlit sector whose working pixels
-  were due most of its light. If such a ring reads 90% or more, it's in doubt unless 90% of all its
-  sectors are lit. No other ring is ever in doubt.
+- Proved of the completeness: along the same circle, a gap would still be a gap whatever the dead
+  pixels had read. An unlit sector is missing, and left out, if it has a dead pixel or one that glows
+  beside a dead one.
+- Proved of the question mark: a ring is *seen to be broken* if it has a gap, or an unlit sector
+  whose working pixels were due most of its light, and don't glow beside a dead one. If such a ring
+  reads 90% or more, it's in doubt unless 90% of all its sectors are lit. No other ring is in doubt.
 - Proved: a flash's figures come from its image by just those steps.
 - Only tested: the geometry (the six directions, which pixels touch a circle, their sectors and the
   light that they're due), that dead pixels hardly move the fit, and the surveys in this file.

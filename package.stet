@@ -6,7 +6,8 @@ limits site
 
   // The seal. These modules know a flash's light and its cause, so the views may call nothing in
   // them, even a function that's added later. site/src/app.stet has the rest.
-  only site/src/flash may use site/src/sky.stet, site/src/cleaning.stet
+  only site/src/flash may use site/src/sky.stet
+  only site/src/flash, site/src/ring may use site/src/cleaning.stet
   only site/src/flash, site/src/sky may use site/src/run.night_rng, site/src/run.flash_rng
   only site/src/flash, site/src/quality, site/src/sky may use site/src/ring.stet
   only site/src/logbook may use site/src/flash.stet except site/src/flash.observe, site/src/flash.example_of

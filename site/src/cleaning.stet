@@ -35,6 +35,23 @@ pub fn clean(image: Image) -> List<Hit> {
   hits
 }
 
+// Whether a pixel glows beside a dead one, which may have been the partner that it needed.
+pub fn glows_beside_dead(image: Image, cell: Cell) -> Bool {
+  image.get(cell) is some(:light(light))
+    and light >= glowing
+    and camera.directions.any(direction => image.get(cell.step(direction)) == some(:dead))
+}
+
+// Those are the only working pixels that dead ones can cost their place.
+pub proof fn stays_dropped(image: Image, mended: Image, cell: Cell) {
+  require every other: Cell {
+    image.get(other) == some(:dead) or mended.get(other) == image.get(other)
+  }
+
+  require image.get(cell) != some(:dead), not glows_beside_dead(image, cell)
+  claim if clean(mended).any(hit => hit.cell == cell) { clean(image).any(hit => hit.cell == cell) }
+}
+
 fn has_company(image: Image, cell: Cell, needed: Int) -> Bool {
   claim result == any direction in camera.directions {
     any steps: Steps {

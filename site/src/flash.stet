@@ -139,6 +139,19 @@ pub proof fn dead_pixels_make_no_gap(fitted: Circle, image: Image, mended: Image
   claim if quality.sector(quality.by_sector(seen)[index]) == :gap {
     quality.sector(quality.by_sector(real)[index]) == :gap
   }
+
+  prove every sample in real { seen.any(it => it.cell == sample.cell) }
+  prove every sample in seen {
+    if not sample.is_kept and sample.reading != :dead and not sample.glows_beside_dead {
+      not cleaning.clean(mended).any(hit => hit.cell == sample.cell)
+        and not cleaning.glows_beside_dead(mended, sample.cell)
+        and mended.get(sample.cell) != some(:dead)
+    }
+  } by {
+    if sample.reading != :dead and not sample.glows_beside_dead {
+      cleaning.stays_dropped(image, mended, sample.cell)
+    }
+  }
 }
 
 // The median efficiency of the lit sectors, which neither a gap nor a shower moves much.

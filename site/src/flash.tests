@@ -97,7 +97,7 @@ test "dead pixels raise a broken arc's completeness, but don't get it a check ma
 
   passing = arcs.filter(((seen, _)) => seen.follows_advice())
   checked = passing.filter(((seen, _)) => seen.doubt is none)
-  expect (passing.size, checked.size) == (45, 5)
+  expect (passing.size, checked.size) == (46, 5)
   expect checked.all(((_, twin)) => twin.follows_advice())
 }
 

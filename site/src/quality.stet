@@ -15,10 +15,11 @@ pub type Sector = lit | gap | missing
 // What the pixels of one sector show.
 pub fn sector(samples: [Sample]) -> Sector {
   claim (result == :lit) == samples.any(sample => sample.is_kept)
-  claim (result == :gap) == samples.all(sample => not sample.is_kept and sample.reading != :dead)
+  claim (result == :gap)
+    == samples.all(it => not it.is_kept and it.reading != :dead and not it.glows_beside_dead)
 
   if samples.any(sample => sample.is_kept) { return :lit }
-  if samples.any(sample => sample.is_dead()) { :missing } else { :gap }
+  if samples.any(sample => sample.is_dead() or sample.glows_beside_dead) { :missing } else { :gap }
 }
 
 // The ring's pixels by sector, clockwise from the top.
@@ -71,16 +72,21 @@ pub fn doubt(sectors: [List<Sample>]) -> Percent? {
   if lowest < least_completeness <= completeness(found) { lowest } else { none }
 }
 
-// Whether a sector is unlit, going by working pixels that were due most of its light.
+// Whether a sector is unlit, going by working pixels that were due most of its light. One that
+// glows beside a dead pixel may well be ring light, so then it isn't seen to be dark.
 fn is_seen_dark(samples: [Sample]) -> Bool {
   spec due_to_dead = samples.sum(it => if it.reading == :dead { it.expected } else { 0 })
   spec due = samples.sum(it => it.expected)
   claim result
-    == (sector(samples) == :gap or (sector(samples) == :missing and 2 * due_to_dead < due))
+    == (sector(samples) == :gap
+      or (sector(samples) == :missing
+        and 2 * due_to_dead < due
+        and samples.all(it => not it.glows_beside_dead)))
 
   match sector(samples) {
     :lit => false
     :gap => true
+    :missing if samples.any(it => it.glows_beside_dead) => false
     :missing =>
       2 * samples.filter(it => it.is_dead()).sum(it => it.expected) < samples.sum(it => it.expected)
   }

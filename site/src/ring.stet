@@ -20,7 +20,14 @@ pub type Permille = Int where 0 <= it <= 9999
 
 // One pixel along a ring. `expected` is what perfect mirrors would give it, in thousandths of a
 // photon, and `is_kept` says whether cleaning kept it.
-pub data Sample { cell: Cell, sector: Int, reading: Reading, expected: Size, is_kept: Bool }
+pub data Sample {
+  cell: Cell,
+  sector: Int,
+  reading: Reading,
+  expected: Size,
+  is_kept: Bool,
+  glows_beside_dead: Bool,
+}
 
 // The photons that perfect mirrors would put in a pixel right on a ring's line.
 pub fn peak_light() -> F64 { photons_per_length * camera.row_height / (blur * tau.sqrt()) }
@@ -44,6 +51,9 @@ pub fn samples_along(circle: Circle, image: Image, hits: [Hit]) -> List<Sample> 
   }
 
   claim every sample in result { sample.is_kept == hits.any(hit => hit.cell == sample.cell) }
+  claim every sample in result {
+    sample.glows_beside_dead == cleaning.glows_beside_dead(image, sample.cell)
+  }
 
   // Which pixels are on the ring, and what they're due, doesn't depend on whether they work.
   claim every cell: Cell {
@@ -68,6 +78,7 @@ pub fn samples_along(circle: Circle, image: Image, hits: [Hit]) -> List<Sample> 
     reading: image.get(cell) else :light(0),
     expected: light_due(circle, cell),
     is_kept: kept.has(cell),
+    glows_beside_dead: cleaning.glows_beside_dead(image, cell),
   })
 }
 

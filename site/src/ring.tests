@@ -14,6 +14,7 @@ fn sample(reading: Reading, photons: Size) -> Sample {
     reading,
     expected: photons * 1000,
     is_kept: true,
+    glows_beside_dead: false,
   }
 }
 
