@@ -46,3 +46,11 @@ test "a whole ring with a missing sector isn't in doubt" {
   expect tab.count(css(".bar.missing")) == 1 and tab.count(css(".doubtful")) == 0
   expect text_of(tab, ".gauge small") == "Good from 90% | Good up to 5%"
 }
+
+test "a whole ring's sector that's mostly dead pixels isn't drawn as a shower's bump" {
+  // On a camera with no dead pixels, this ring's brightest sector is 1.6 times the usual.
+  tab = open_with(run.nights()[..4].flat_map(night => rejected(night, 20)) + rejected(5, 17))
+  expect text_of(tab, ".gauge strong").starts_with("100%")
+  usual_height = 0.36 * (tab.bounding_box(css(".bars")).height - 1.0)
+  expect tab.bounding_boxes(css(".bar")).count(bar => bar.height > 2.0 * usual_height) == 0
+}
