@@ -101,6 +101,20 @@ test "dead pixels raise a broken arc's completeness, but don't get it a check ma
   expect checked.all(((_, twin)) => twin.follows_advice())
 }
 
+test "dead pixels give no whole ring a doubt, a bump or a dip" {
+  set_time_limit(120s)
+  for (seen, twin) in twins(:whole) {
+    expect seen.doubt is none
+
+    // A usual bar is 1 high, and a shower's is 2 or more.
+    for index, stretch in seen.stretches {
+      if stretch.sector == :lit and twin.stretches[index].sector == :lit {
+        expect (stretch.strength - twin.stretches[index].strength).abs() < 1.0
+      }
+    }
+  }
+}
+
 test "stray light that lands on dead pixels lets a few more showers pass the advice" {
   set_time_limit(120s)
   showers = twins(:shower_on_top)
