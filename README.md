@@ -49,7 +49,11 @@ panic. What the page draws from that code, and what the browser saves, is only t
 - Proved of the question mark: a ring is *seen to be broken* if it has a gap, or an unlit sector
   whose working pixels were due most of its light, and don't glow beside a dead one. If such a ring
   reads 90% or more, it's in doubt unless 90% of all its sectors are lit. No other ring is in doubt.
-- Proved: a flash's figures come from its image by just those steps.
+- Proved: a flash's reading, completeness, question mark and stray light come from its image by just
+  those steps.
+- Proved of the light around the ring: a sector's brightness is given only if it's lit, and working
+  pixels were due most of its light. Scaling that to a bar is only tested. A lit sector with no
+  brightness is drawn as a dashed bar, so that dead pixels don't pass for a shower or a break.
 - Only tested: the geometry (the six directions, which pixels touch a circle, their sectors and the
   light that they're due), that dead pixels hardly move the fit, and the surveys in this file.
 
@@ -102,7 +106,8 @@ on average.
   points. It's settled at two points. A night has 20 flashes, so bad verdicts can leave it unsettled.
 - Light that falls past the camera's edge is lost, so a ring that's cut off there is incomplete.
 - Stray light that lands on a dead pixel isn't known, and nothing is guessed for it. Of 400
-  showers on a ring, 196 meet the advice, where 171 would with no dead pixels.
+  showers on a ring, 196 meet the advice, where 171 would with no dead pixels. All but one of the
+  196 still show a bar that's twice the usual height.
 
 ## The code
 

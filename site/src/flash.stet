@@ -19,8 +19,9 @@ pub type Shade = Int where 0 <= it <= brightest_shade
 pub type Look = dead | noise(Shade) | ring(Shade) | stray(Shade)
 pub data Pixel { cell: Cell, look: Look }
 
-// One sector of the ring. Its `strength` is 1 if it's as bright as the ring's usual lit sector.
-pub data Stretch { sector: Sector, strength: F64 }
+// One sector of the ring. Its `strength` is 1 if it's as bright as the ring's usual lit sector. It
+// has none if it's unlit, or if dead pixels leave too little of it to tell.
+pub data Stretch { sector: Sector, strength: F64? }
 
 // What the student isn't told until they've given their verdict.
 pub data Findings { efficiency: Permille, cause: Cause }
@@ -97,7 +98,7 @@ fn analyze(seed: Seed, id: FlashId, cause: Cause, image: Image) -> Flash? {
   usual = try usual_efficiency(sectors)
   stretches = sectors.map(it => Stretch {
     sector: quality.sector(it),
-    strength: F64(ring.efficiency(it) else 0) / usual,
+    strength: quality.brightness(it).map(found => F64(found) / usual),
   })
 
   Flash {

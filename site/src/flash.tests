@@ -63,7 +63,7 @@ test "incomplete rings read low, and light on a ring makes it read high" {
 test "a flawed flash that passes the advice still shows a bump or a dip" {
   for flash in survey() {
     if flash.findings.cause != :whole and flash.follows_advice() {
-      expect flash.stretches.any(it => it.strength > 1.6 or it.sector == :gap)
+      expect flash.stretches.any(it => (it.strength else 0.0) > 1.6 or it.sector == :gap)
     }
   }
 }
@@ -108,8 +108,8 @@ test "dead pixels give no whole ring a doubt, a bump or a dip" {
 
     // A usual bar is 1 high, and a shower's is 2 or more.
     for index, stretch in seen.stretches {
-      if stretch.sector == :lit and twin.stretches[index].sector == :lit {
-        expect (stretch.strength - twin.stretches[index].strength).abs() < 1.0
+      if stretch.strength is some(drawn) and twin.stretches[index].strength is some(fair) {
+        expect (drawn - fair).abs() < 1.0
       }
     }
   }
@@ -120,6 +120,10 @@ test "stray light that lands on dead pixels lets a few more showers pass the adv
   showers = twins(:shower_on_top)
   expect showers.count(((seen, _)) => seen.follows_advice()) == 196
   expect showers.count(((_, twin)) => twin.follows_advice()) == 171
+
+  // All but one of them still give themselves away.
+  passing = showers.filter(((seen, _)) => seen.follows_advice())
+  expect passing.count(((seen, _)) => seen.stretches.any(it => (it.strength else 0.0) > 2.0)) == 195
 }
 
 test "an arc whose whole break is in missing sectors is in doubt" {
@@ -147,7 +151,9 @@ test "a dim ring and a bright one look alike, though they read differently" {
     }
   }
 
-  expect (dim.stretches + bright.stretches).all(it => (it.strength - 1.0).abs() < 0.1)
+  expect (dim.stretches + bright.stretches).all(
+    it => it.strength is some(drawn) and (drawn - 1.0).abs() < 0.1
+  )
 
   // Nothing else tells them apart, and that goes for any field that's added later.
   expect (bright.circle.radius - dim.circle.radius).abs() < 0.02

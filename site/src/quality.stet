@@ -1,4 +1,5 @@
-// The two figures that a ring is judged by. Both are shares, so neither says how bright it is.
+// The figures that a ring is judged by. The two that are shown as they are, its completeness and
+// its stray light, are both shares, so neither says how bright it is.
 import ./circle { Circle }
 import ./cleaning { Hit }
 import ./ring { Permille, Sample }
@@ -20,6 +21,25 @@ pub fn sector(samples: [Sample]) -> Sector {
 
   if samples.any(sample => sample.is_kept) { return :lit }
   if samples.any(sample => sample.is_dead() or sample.glows_beside_dead) { :missing } else { :gap }
+}
+
+// What a lit sector reads by itself. If dead pixels were due most of its light, those that are left
+// are on the ring's fringe, where a photon or two of noise would pass for a shower or a break.
+pub fn brightness(samples: [Sample]) -> Permille? {
+  spec due_to_dead = samples.sum(it => if it.reading == :dead { it.expected } else { 0 })
+  spec can_tell = sector(samples) == :lit and 2 * due_to_dead < samples.sum(it => it.expected)
+  claim result == if can_tell { ring.efficiency(samples) } else { none }
+
+  if sector(samples) == :lit and is_mostly_working(samples) {
+    ring.efficiency(samples)
+  } else {
+    none
+  }
+}
+
+// Whether working pixels were due more of a sector's light than dead ones.
+fn is_mostly_working(samples: [Sample]) -> Bool {
+  2 * samples.filter(it => it.is_dead()).sum(it => it.expected) < samples.sum(it => it.expected)
 }
 
 // The ring's pixels by sector, clockwise from the top.
@@ -86,9 +106,7 @@ fn is_seen_dark(samples: [Sample]) -> Bool {
   match sector(samples) {
     :lit => false
     :gap => true
-    :missing if samples.any(it => it.glows_beside_dead) => false
-    :missing =>
-      2 * samples.filter(it => it.is_dead()).sum(it => it.expected) < samples.sum(it => it.expected)
+    :missing => is_mostly_working(samples) and not samples.any(it => it.glows_beside_dead)
   }
 }
 

@@ -47,6 +47,7 @@ view Background() {
       <p>
         "Nothing either way. It's left out of the fit, and out of both the light that came and the "
         "light that was due. A stretch of ring that it hides is drawn in dashes, and isn't a gap. "
+        "So is a bar that it leaves too little to measure. "
         "But where working pixels show a break, the dashes may hide more of it, and its "
         "completeness gets a question mark."
       </p>

@@ -17,8 +17,11 @@ test "a flash's figures are shown, and marked where they miss the advice" {
 
 test "a sector under dead pixels is drawn as missing, and the ring is still complete" {
   tab = open_with(rejected(1, 4))
-  expect tab.count(css(".bar.missing")) == 1 and tab.count(css(".bar.gap")) == 0
   expect tab.count(css(".camera .sector.missing")) == 1
+
+  // The next sector is lit, but dead pixels were due three quarters of its light.
+  expect tab.count(css(".bar.missing")) == 2 and tab.count(css(".bar.gap")) == 0
+  expect tab.name_of(css(".bars")).starts_with("Sectors with a gap: 0. Missing: 2.")
   expect text_of(tab, ".gauge strong") == "100% | 0%"
 }
 

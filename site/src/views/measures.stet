@@ -1,7 +1,7 @@
 // The figures that a flash is judged by.
 import icons { Icon }
-import ../flash { Flash }
-import ../quality { Percent, least_completeness, most_stray_light }
+import ../flash { Flash, Stretch }
+import ../quality { Percent, Sector, least_completeness, most_stray_light }
 
 pub view Measures(flash: Flash) {
   <div class="measures">
@@ -60,8 +60,8 @@ view Profile(flash: Flash) {
     <div class="bars" role="img" aria-label={describe(flash)}>
       for index, stretch in flash.stretches key index {
         <div
-          class="bar {stretch.sector.name}"
-          style.--strength={stretch.strength.round_to(2)}
+          class="bar {bar_of(stretch).name}"
+          style.--strength={stretch.strength.map(it => it.round_to(2))}
         ></div>
       }
     </div>
@@ -73,9 +73,14 @@ view Profile(flash: Flash) {
   </div>
 }
 
+// A sector may be known to be lit, while how brightly is missing.
+fn bar_of(stretch: Stretch) -> Sector {
+  if stretch.sector == :lit and stretch.strength is none { :missing } else { stretch.sector }
+}
+
 fn describe(flash: Flash) -> Text {
   gaps = flash.stretches.count(it => it.sector == :gap)
-  missing = flash.stretches.count(it => it.sector == :missing)
-  peak = flash.stretches.filter(it => it.sector == :lit).map(it => it.strength).max() else 0.0
+  missing = flash.stretches.count(it => bar_of(it) == :missing)
+  peak = flash.stretches.filter_map(it => it.strength).max() else 0.0
   "Sectors with a gap: {gaps}. Missing: {missing}. The brightest is {peak.to_fixed(1)} times the usual."
 }

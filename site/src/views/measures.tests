@@ -21,8 +21,8 @@ test "each lit bar is as tall as its sector is bright" {
   stretches = flash.observe(written.seed, FlashId { night: 1, number: 6 }).stretches
   usual_height = 0.36 * (tab.bounding_box(css(".bars")).height - 1.0)
   for index, bar in tab.bounding_boxes(css(".bar")) {
-    if stretches[index].sector == :lit {
-      expect (bar.height - stretches[index].strength * usual_height).abs() < 0.5
+    if stretches[index].strength is some(strength) {
+      expect (bar.height - strength * usual_height).abs() < 0.5
     }
   }
 }
@@ -43,7 +43,7 @@ test "an arc that passes only by its missing sectors is marked as in doubt" {
 
 test "a whole ring with a missing sector isn't in doubt" {
   tab = open_with(rejected(1, 4))
-  expect tab.count(css(".bar.missing")) == 1 and tab.count(css(".doubtful")) == 0
+  expect tab.count(css(".bar.missing")) == 2 and tab.count(css(".doubtful")) == 0
   expect text_of(tab, ".gauge small") == "Good from 90% | Good up to 5%"
 }
 
