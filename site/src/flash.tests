@@ -1,5 +1,5 @@
 import math
-import ./drawn { middle_ring, ring_image, with_dead }
+import ./drawn { middle_ring, ring_image, with_dead, with_reading }
 import ./point
 
 const first = FlashId { night: 1, number: 1 }
@@ -164,6 +164,17 @@ test "a dim ring and a bright one look alike, though they read differently" {
     circle: dim.circle,
     findings: dim.findings,
   }
+}
+
+test "the same noise looks the same beside a dim ring and a bright one" {
+  photons = each(1, 2, 5)
+  looks = [0.65, 0.85].map(efficiency => {
+    image =
+      with_reading(ring_image(middle_ring, efficiency), :light(photons), it => it.length() < 0.5)
+    analyzed(image).pixels.first_where(it => it.cell == Cell { column: 0, row: 0 })?.look
+  })
+
+  expect looks[0] is some(:noise(_)) and looks[0] == looks[1]
 }
 
 test "a patch of dead pixels on a ring changes none of its figures" {
