@@ -127,6 +127,22 @@ pub proof fn shows_only_its_image(
   }
 }
 
+// The noise is the same on every night, so how it's drawn mustn't tell one flash from another.
+pub proof fn noise_gives_nothing_away(one: Image, other: Image, source: (Seed, FlashId, Cause)) {
+  claim if analyze(source.0, source.1, source.2, one) is some(a)
+      and analyze(source.0, source.1, source.2, other) is some(b) {
+    every here in a.pixels {
+      every there in b.pixels {
+        if here.look is :noise(_)
+            and there.look is :noise(_)
+            and one.get(here.cell) == other.get(there.cell) {
+          here.look == there.look
+        }
+      }
+    }
+  }
+}
+
 // Dead pixels never make a gap. Along the same circle, a gap would still be one whatever they read.
 pub proof fn dead_pixels_make_no_gap(fitted: Circle, image: Image, mended: Image, index: Int) {
   spec seen = ring.samples_along(fitted, image, cleaning.clean(image))
