@@ -61,14 +61,16 @@ panic. What the page draws from that code, and what the browser saves, is only t
 - Checked by the compiler: the page gets at a flash's reading and cause only by a verdict at the
   desk, and at the real efficiencies only through the saved logbook. It can't call the code that
   works them out, or judge or finish a spare logbook. See site/src/app.stet and package.stet.
-- Proved: what a flash shows follows from its image, whatever its cause. It has no effect to show
-  until it's in the logbook. Its effect then has its night's count of rings, and the estimates just
-  before and after that verdict. A rejected ring moves nothing.
+- Proved: what a flash shows follows from its image, whatever its cause. So does its reading, so
+  that alone doesn't hide it.
+- Proved: a flash has no effect to show until it's in the logbook. Its effect then has its night's
+  count of rings, and the estimates just before and after that verdict. A rejected ring moves nothing.
 - Proved: no method of a logbook changes or removes a verdict, or changes a finished run at all. The
   truth is given only once a run is finished or all judged, and no verdict is taken after that. A new
   run replaces the whole logbook.
-- Only tested: that dim and bright rings are drawn alike. Each picture is scaled to its own ring,
-  though the noise does look a little stronger beside a dim one.
+- Proved: noise with the same light has the same shade in every flash, however bright its ring.
+- Only tested: that dim and bright rings are drawn alike, each scaled to its own light. Cleaning does
+  leave a dim ring a little thinner: about 82 pixels under 70%, and 88 over 80%, give or take 5.
 - Where it stops: the code in desk.stet, and the code that makes and measures a flash, is inside the
   seal. Everything follows from the saved seed, so someone who copies the formulas can work it out.
 - **A verdict or a finish is final only once it's saved.** If the browser's storage is full, judging

@@ -12,8 +12,12 @@ pub const brightest_shade = 15
 // A usual pixel on the ring's line has this shade, which leaves room above it for a shower.
 const ring_shade = 10.0
 
-// A pixel's light compared with its own ring's. Since dim and bright rings get the same shades, the
-// picture doesn't give the efficiency away.
+// Noise is always shaded as if beside a ring that puts this many photons in such a pixel. Scaled to
+// the real ring, it would look stronger beside a dim one.
+const noise_scale = 18.0
+
+// A kept pixel's light compared with its own ring's. Since dim and bright rings get the same
+// shades, the picture doesn't give the efficiency away.
 pub type Shade = Int where 0 <= it <= brightest_shade
 
 pub type Look = dead | noise(Shade) | ring(Shade) | stray(Shade)
@@ -179,14 +183,27 @@ fn usual_efficiency(sectors: [List<Sample>]) -> F64? {
 }
 
 fn shade_pixels(image: Image, hits: [Hit], fitted: Circle, usual_light: F64) -> List<Pixel> {
+  claim every pixel in result {
+    if pixel.look is :noise(shade) {
+      image.get(pixel.cell) is some(:light(light)) and shade == shade_of(light, noise_scale)
+    }
+  }
+
   kept = Set.of(hits.map(hit => hit.cell))
   image.map((cell, reading) => {
     :light(light) = reading else return Pixel { cell, look: :dead }
 
-    // The square root lets the noise show beside a ring that's twenty times as bright.
-    level = ring_shade * (F64(max(light, 0)) / usual_light).sqrt()
-    shade = level.round().to_int_clamped(0, brightest_shade)
-    if not kept.has(cell) { return Pixel { cell, look: :noise(shade) } }
+    if not kept.has(cell) {
+      return Pixel { cell, look: :noise(shade_of(light, noise_scale)) }
+    }
+
+    shade = shade_of(light, usual_light)
     Pixel { cell, look: if fitted.touches(cell.center()) { :ring(shade) } else { :stray(shade) } }
   })
+}
+
+// The square root lets the noise show beside a ring that's twenty times as bright.
+fn shade_of(light: Int, usual_light: F64) -> Shade {
+  level = ring_shade * (F64(max(light, 0)) / usual_light).sqrt()
+  level.round().to_int_clamped(0, brightest_shade)
 }
