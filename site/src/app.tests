@@ -47,6 +47,21 @@ test "Next stays where it is when the effect is unsealed" {
   expect tab.bounding_box("Next flash") == before
 }
 
+test "on every screen, Tab reaches each tooltip that a mouse can" {
+  tab = open_with(steady_nights())
+  for step in each(["Field guide"], ["Accept", "Logbook"], ["Finish the run", "Finish"]) {
+    tab.click(step)
+  }
+
+  var reached = Set<Text>()
+  for _ in 0..100 {
+    tab.press("tab")
+    if tab.count(css("[data-tip]:focus")) == 1 { reached.add(tab.name_of(css("[data-tip]:focus"))) }
+  }
+
+  expect reached.size == tab.count(css("[data-tip]")) and reached.size >= 10
+}
+
 test "the page survives someone who presses things at random" {
   set_time_limit(120s)
   open_with(steady_nights()).run_random_steps(80)
