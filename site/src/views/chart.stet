@@ -26,6 +26,7 @@ pub view Chart(nights: [Column], favored: Night?) {
           <div
             class="marks"
             role="img"
+            tabindex="0"
             aria-label={describe(night)}
             data-tip={describe(night)}
             data-tip-side="top"
