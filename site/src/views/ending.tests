@@ -103,3 +103,9 @@ test "a question that was left open doesn't finish or erase another tab's new ru
   slow.click(if is_erasing { "Start" } else { "Finish" })
   expect heading(slow) == "Night 1, flash 2" and heading(quick) == "Night 1, flash 2"
 }
+
+test "the question's title is clear of the words under it" {
+  tab = open_with([])
+  tab.click("Finish the run")
+  expect not tab.bounding_box(css("dialog h2")).overlaps(tab.bounding_box(css("dialog p")))
+}
