@@ -29,6 +29,23 @@ test "nothing spills sideways, from a phone to a laptop" {
   expect not tab.overflows_horizontally(fits)
 }
 
+test "no heading, paragraph or button lies over another, in any dialog" {
+  set_time_limit(120s)
+  tab = open_with(steady_nights())
+  tab.resize(each(360, 1280), 800)
+  for step in each(
+    ["Finish the run"],
+    ["Finish the run", "Finish", "Start a new run"],
+    ["Logbook", "Night 10, flash 3"],
+  ) {
+    tab.click(step)
+  }
+
+  wait(1s)
+  parts = tab.bounding_boxes(css("dialog :is(h2, h3, p, button)"))
+  for index, part in parts { expect not parts[..index].any(other => other.overlaps(part)) }
+}
+
 test "a phone shows the ring, its figures and the buttons without scrolling" {
   tab = open_with([])
   tab.resize(390, 740)
