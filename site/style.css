@@ -36,7 +36,8 @@ main { display: grid; grid-template-columns: minmax(0, 1fr); gap: 1rem; }
 
 .unsaved { flex-wrap: wrap; align-items: center; margin: 0; }
 
-h2 { margin: 0; font-family: var(--font-heading); font-size: 1.35rem; }
+h2 { font-family: var(--font-heading); font-size: 1.35rem; }
+:where(.panel) h2 { margin: 0; }
 h3 { margin: 0; color: var(--muted-foreground); font-size: 0.85rem; font-weight: 500; }
 hgroup p { margin: 0; color: var(--muted-foreground); font-size: 0.875rem; }
 
