@@ -23,3 +23,39 @@ test "a save that's damaged while the page is open doesn't end the run, or say t
   tab.store(:local, "logbook", "damaged")
   expect tab.texts(css(".figure"))[0] == "1 of 3" and tab.count(css(".alert")) == 0
 }
+
+// Something that the student does, or that happens to the save, which the page may not hear of.
+type Event = verdict | run_button | reload | cleared(is_heard: Bool) | damaged(is_heard: Bool)
+type Visit = List<Event> where it.size <= 8
+
+test "no flash is judged twice, or after its run's truth is out" (visit: Visit) {
+  set_time_limit(120s)
+  tab = open_tab("/")
+  var judged = Set<(Seed, FlashId)>(), revealed = Set<Seed>()
+  for event in visit + [:verdict, :verdict] {
+    is_over = tab.count(css(".ending")) == 1
+    match event {
+      :verdict if is_over => {}
+      :verdict => {
+        tab.click("Accept")
+        if tab.count(css(".reading")) == 0 { continue }
+        logged = saved_book(tab)
+        given = (logged.seed, logged.entries[logged.entries.size - 1].id)
+        expect not judged.has(given) and not revealed.has(logged.seed)
+        judged.add(given)
+        tab.click("Next flash")
+      }
+      :run_button => {
+        tab.click(if is_over { "Start a new run" } else { "Finish the run" })
+        tab.click(if is_over { "Start" } else { "Finish" })
+        if tab.count(css(".ending")) == 1 { revealed.add(saved_book(tab).seed) }
+      }
+      :reload => tab.reload()
+      :cleared(is_heard) => tab.store(:local, "logbook", none, is_heard: is_heard)
+      :damaged(is_heard) => tab.store(:local, "logbook", "damaged", is_heard: is_heard)
+    }
+
+    // A run that's called new has nothing in it.
+    if tab.count(css(".alert")) > 0 { expect tab.count(css(".pips .filled, .mean, .ending")) == 0 }
+  }
+}
