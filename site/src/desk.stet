@@ -8,18 +8,27 @@ import ./run { FlashId, Seed }
 import ./truth
 
 // This is the run that someone gets if they have none saved.
-var first_run = new_run()
+var spare_run = new_run()
 
 // The flash that has just been judged, which stays up so that its effect can be read.
 var just_judged: FlashId? = none
 
-live saved = storage.slot("logbook", @first_run, on.outside_change: @just_judged = none)
+live saved = storage.slot("logbook", @spare_run, on.outside_change: @just_judged = none)
+
+// The save may be cleared while the page is open, so a spare that's been used is replaced.
+task replace_spare {
+  run while @saved.found?.seed == @spare_run.seed
+
+  @spare_run = new_run()
+}
 
 pub live book = @saved.value
 pub live nights = plot.columns(@book)
 pub live waiting = queue.next(@book)
 pub live mirrors = truth.revealed(@book)
-pub live is_unreadable = @saved.is_unreadable
+
+// A save that's damaged after it was read costs nothing, since this tab still has the run.
+pub live is_unreadable = @saved.is_unreadable and @saved.found is none
 
 // The browser refused the last save, so this tab has the only copy of what's been done since.
 pub live is_unsaved = @saved.has_failed
