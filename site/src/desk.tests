@@ -59,3 +59,20 @@ test "no flash is judged twice, or after its run's truth is out" (visit: Visit) 
     if tab.count(css(".alert")) > 0 { expect tab.count(css(".pips .filled, .mean, .ending")) == 0 }
   }
 }
+
+// Only :unsent outlasts a crash, as test/crash.py shows for verdicts.
+test "whatever the student does is saved where a crash can't lose it, and nowhere else" {
+  tab = open_tab("/")
+  var last: Text? = none
+  for steps in [
+    ["Accept"],
+    ["Next flash", "Reject"],
+    ["Finish the run", "Finish"],
+    ["Start a new run", "Start"],
+  ] {
+    for step in steps { tab.click(step) }
+    expect tab.stored(:unsent, "logbook") != last
+    expect tab.stored_keys(:local).is_empty() and tab.stored_keys(:session).is_empty()
+    last = tab.stored(:unsent, "logbook")
+  }
+}
