@@ -10,7 +10,7 @@ cleans each one and fits a circle to it. You're the student in Namibia who says 
 4. **Finish the run** when the nights are settled, to see what really happened to the mirrors.
 
 The field guide shows each kind of flash, and the logbook opens any that you've judged. Your run is
-saved in the browser, and there's no server. The physics is a simplified model, not real data.
+saved in the browser, where it outlasts a crash, and there's no server. The physics is a simplified model, not real data.
 
 It's written in Stet, whose pages are experimental. It has been tried only in Chromium.
 

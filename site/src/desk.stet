@@ -1,4 +1,5 @@
 // The page's state: the saved logbook, and which flash is on the screen.
+import page
 import storage
 import ./flash
 import ./logbook { Logbook, Verdict }
@@ -13,7 +14,11 @@ var spare_run = new_run()
 // The flash that has just been judged, which stays up so that its effect can be read.
 var just_judged: FlashId? = none
 
-live saved = storage.slot("logbook", @spare_run, on.outside_change: @just_judged = none)
+// Which part of the browser's storage has the logbook.
+var area = move_old_save()
+
+live saved =
+  storage.slot("logbook", @spare_run, area: @area, on.outside_change: @just_judged = none)
 
 // The save may be cleared while the page is open, so a spare that's been used is replaced.
 task replace_spare {
@@ -50,6 +55,17 @@ pub fn new_run() -> Logbook {
   claim result.seed != flash.example_seed
 
   Logbook(u32(Random.below(1_000_000_000)))
+}
+
+// Returns where to keep the logbook. Only :unsent outlasts a crash, so one that an earlier version
+// left in :local is moved there. If there's no room for that, it stays in use where it is.
+fn move_old_save() -> page.StorageArea {
+  if Storage.get(:unsent, "logbook") is none and Storage.get(:local, "logbook") is some(text) {
+    if not Storage.set(:unsent, "logbook", text) { return :local }
+    _ = Storage.set(:local, "logbook", none)
+  }
+
+  :unsent
 }
 
 pub fn judge(verdict: Verdict) {

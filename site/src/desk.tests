@@ -1,10 +1,12 @@
 import json
-import test_tabs { BrowserTab, css, open_tab }
+import test_tabs { BrowserTab, css, open_blank_tab, open_tab }
+import ./visits { heading, open_with }
+import ./written { accepted, logbook_text }
 
 with test_tabs
 
 fn saved_book(tab: BrowserTab) -> Logbook {
-  json.try_decode<Logbook>(tab.stored(:local, "logbook") else "") else panic("nothing is saved")
+  json.try_decode<Logbook>(tab.stored(:unsent, "logbook") else "") else panic("nothing is saved")
 }
 
 test "a run whose truth is out doesn't begin again when its save is cleared" {
@@ -12,7 +14,7 @@ test "a run whose truth is out doesn't begin again when its save is cleared" {
   tab.click("Finish the run")
   tab.click("Finish")
   finished = saved_book(tab)
-  tab.store(:local, "logbook", none)
+  tab.store(:unsent, "logbook", none)
   tab.click("Accept")
   expect saved_book(tab).seed != finished.seed
 }
@@ -20,7 +22,7 @@ test "a run whose truth is out doesn't begin again when its save is cleared" {
 test "a save that's damaged while the page is open doesn't end the run, or say that it has" {
   tab = open_tab("/")
   tab.click("Accept")
-  tab.store(:local, "logbook", "damaged")
+  tab.store(:unsent, "logbook", "damaged")
   expect tab.texts(css(".figure"))[0] == "1 of 3" and tab.count(css(".alert")) == 0
 }
 
@@ -51,8 +53,8 @@ test "no flash is judged twice, or after its run's truth is out" (visit: Visit) 
         if tab.count(css(".ending")) == 1 { revealed.add(saved_book(tab).seed) }
       }
       :reload => tab.reload()
-      :cleared(is_heard) => tab.store(:local, "logbook", none, is_heard: is_heard)
-      :damaged(is_heard) => tab.store(:local, "logbook", "damaged", is_heard: is_heard)
+      :cleared(is_heard) => tab.store(:unsent, "logbook", none, is_heard: is_heard)
+      :damaged(is_heard) => tab.store(:unsent, "logbook", "damaged", is_heard: is_heard)
     }
 
     // A run that's called new has nothing in it.
@@ -75,4 +77,26 @@ test "whatever the student does is saved where a crash can't lose it, and nowher
     expect tab.stored_keys(:local).is_empty() and tab.stored_keys(:session).is_empty()
     last = tab.stored(:unsent, "logbook")
   }
+}
+
+test "a logbook from an earlier version carries on, even if there's no room to move it" {
+  tab = open_blank_tab()
+  tab.store(:local, "logbook", logbook_text(accepted(1, [800, 800])))
+  is_full = each(false, true)
+  tab.set_storage_full(is_full)
+  tab.visit("/")
+  expect heading(tab) == "Night 1, flash 3"
+  expect (tab.stored(:local, "logbook") is not none) == is_full
+  tab.set_storage_full(false)
+  tab.click("Reject")
+  tab.reload()
+  expect heading(tab) == "Night 1, flash 4" and tab.texts(css(".figure"))[0] == "2 of 3"
+  expect tab.stored(:local, "logbook") is none
+}
+
+test "a logbook that an earlier version saves later doesn't replace this one" {
+  tab = open_with(accepted(1, [800, 800]))
+  tab.store(:local, "logbook", logbook_text([]))
+  tab.reload()
+  expect heading(tab) == "Night 1, flash 3"
 }

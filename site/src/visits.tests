@@ -3,13 +3,14 @@
 //     flash         1        2       3      4      5      6
 //     cause         clipped  shower  whole  whole  whole  arc
 //     reading       58.5     81.0    84.5   81.5   75.6   60.2
-import test_tabs { BrowserTab, css, open_blank_tab }
+import test_tabs { BrowserTab, css, open_tab }
 import ./written { Line, logbook_text }
 
 pub fn open_with(lines: [Line]) -> BrowserTab {
-  tab = open_blank_tab()
-  tab.store(:local, "logbook", logbook_text(lines))
-  tab.visit("/")
+  // A test can't reach :unsent until the page has been there.
+  tab = open_tab("/")
+  tab.store(:unsent, "logbook", logbook_text(lines), is_heard: false)
+  tab.reload()
   tab
 }
 

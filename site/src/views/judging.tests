@@ -32,10 +32,10 @@ test "a ring's reading is nowhere on the page or in storage until it's judged" {
     expect not tab.screen().contains("84.5") and tab.is_visible(css(".sealed"))
   }
 
-  expect not (tab.stored(:local, "logbook") else "").contains("845")
+  expect not (tab.stored(:unsent, "logbook") else "").contains("845")
   tab.click(each("Accept", "Reject"))
   expect text_of(tab, ".reading") == "84.5%" and not tab.is_visible(css(".sealed"))
-  expect (tab.stored(:local, "logbook") else "").contains("845")
+  expect (tab.stored(:unsent, "logbook") else "").contains("845")
   tab.click("Next flash")
   expect tab.is_visible(css(".sealed")) and tab.count(css(".reading")) == 0
 }
@@ -129,7 +129,7 @@ test "two tabs take turns at one queue" {
 
 test "a tab that missed another's verdict can't count that ring again" {
   tab = open_with([])
-  tab.store(:local, "logbook", written.logbook_text(accepted(1, [585])), is_heard: false)
+  tab.store(:unsent, "logbook", written.logbook_text(accepted(1, [585])), is_heard: false)
   tab.click("Accept")
   expect heading(tab) == "Night 1, flash 2"
   tab.click("Reject")
@@ -186,9 +186,9 @@ test "a tab that couldn't save doesn't overwrite another tab's verdict on the sa
   behind.set_storage_full(false)
   ahead = open_tab("/")
   work_through(ahead, ["Reject"])
-  saved = ahead.stored(:local, "logbook")
+  saved = ahead.stored(:unsent, "logbook")
   behind.click(each("Try to save again", "Accept"))
-  expect ahead.stored(:local, "logbook") == saved and behind.is_visible(css(".unsaved"))
+  expect ahead.stored(:unsent, "logbook") == saved and behind.is_visible(css(".unsaved"))
   behind.reload()
   expect heading(behind) == "Night 1, flash 2" and behind.texts(css(".figure"))[0] == "0 of 3"
 }
