@@ -17,11 +17,17 @@ It's written in Stet, whose pages are experimental. It has been tried only in Ch
     stet run --watch    # serves it at http://127.0.0.1:8080, and needs Node 22.15 or later
     stet prove          # proves the claims
     stet test           # runs the tests, some of them in Chromium
+    stet test --scripts # also kills a Chromium to check the save, and needs Python 3.10 or later
     stet release        # writes the site to site/dist
 
-## An open question
+## Open questions
 
-Should a sector be a gap if its working pixels are dark, though it has a dead one too? Today it's
+**Should judging stop while the run can't be saved?** Today it goes on, with a warning. So with the
+browser's storage full, someone can see a flash's effect or the truth, reload, and judge it again. If
+another tab saves meanwhile, this tab can never save, and all that's judged in it is lost. Stopping
+would rule out both, but would lock out anyone whose storage is full or turned off.
+
+**Should a sector be a gap if its working pixels are dark, though it has a dead one too?** Today it's
 missing, since the brief says that a dead pixel is never dark, and that pixel might have been the lit
 one. But this flatters broken rings. Beside the same light on a camera with no dead pixels, 800 arcs
 read 3 points more complete on average, and 26 at worst. 46 of them meet the advice, where 12 would.
@@ -71,8 +77,11 @@ panic. What the page draws from that code, and what the browser saves, is only t
 - Proved: noise with the same light has the same shade in every flash, however bright its ring.
 - Only tested: that dim and bright rings are drawn alike, each scaled to its own light. Cleaning does
   leave a dim ring a little thinner: about 82 pixels under 70%, and 88 over 80%, give or take 5.
-- Where it stops: the code in desk.stet, and the code that makes and measures a flash, is inside the
-  seal. Everything follows from the saved seed, so someone who copies the formulas can work it out.
+- Where it stops: desk.stet, logbook.stet, truth.stet and the code that makes and measures a flash
+  are inside the seal. Everything follows from the saved seed, so someone who copies the formulas can
+  work it out.
+- Only tested: that verdicts outlast a browser that's killed, and that a save that's cleared or
+  damaged never brings back a run that's been seen.
 - **A verdict or a finish is final only once it's saved.** If the browser's storage is full, judging
   goes on, but a reload goes back to the last save. Flashes whose effects have been seen are then
   sealed again, and a finished run reopens. The page says so until a save works, and the browser asks
@@ -95,10 +104,10 @@ panic. What the page draws from that code, and what the browser saves, is only t
   certain than its night. A tie goes to the earliest night. The queue is empty exactly when all are
   judged or the run is finished.
 
-It's also proved that the page asks before it finishes a run or starts another, and that a new run is
-never the field guide's. Making up flashes, the accuracy of the fit, the chart's axis and the figures
-in the results are only tested. Over 600 flashes, whole rings read within half a point of the truth
-on average.
+It's also proved that the desk's `finish` and `start_over` are called only after a yes, and that a new
+run is never the field guide's. That nothing else in desk.stet replaces a run, making up flashes, the
+accuracy of the fit, the chart's axis and the figures in the results are only tested. Over 600
+flashes, whole rings read within half a point of the truth on average.
 
 ## Where the brief was silent
 
@@ -106,6 +115,8 @@ on average.
 - Nights with no estimate are all equally uncertain, so the queue finishes one before it starts another.
 - A night's error is the standard error of its mean, taking its rings to scatter by at least three
   points. It's settled at two points. A night has 20 flashes, so bad verdicts can leave it unsettled.
+- The keys judge the flash even if it's scrolled out of sight, unless the focus is in the field guide
+  or the logbook.
 - Light that falls past the camera's edge is lost, so a ring that's cut off there is incomplete.
 - Stray light that lands on a dead pixel isn't known, and nothing is guessed for it. Of 400
   showers on a ring, 196 meet the advice, where 171 would with no dead pixels. All but one of the

@@ -128,8 +128,8 @@ pub fn stray_light(
   100 * stray / (stray + on_ring)
 }
 
-// Dead pixels on a ring never make its stray light look larger. If each pixel would have had the
-// same share of its light, the figure is just what it would be if they all worked.
+// Given the same circle and the same light off it, dead pixels don't change an evenly lit ring's
+// stray light. They can still change which light cleaning keeps.
 pub proof fn dead_pixels_add_no_stray_light(
   circle: Circle,
   hits: [Hit],
