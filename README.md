@@ -61,7 +61,8 @@ panic. What the page draws from that code, and what the browser saves, is only t
   pixels were due most of its light. Scaling that to a bar is only tested. A lit sector with no
   brightness is drawn as a dashed bar, so that dead pixels don't pass for a shower or a break.
 - Only tested: the geometry (the six directions, which pixels touch a circle, their sectors and the
-  light that they're due), that dead pixels hardly move the fit, and the surveys in this file.
+  light that they're due), which pixels glow beside a dead one, that dead pixels hardly move the fit,
+  and the surveys in this file.
 
 **A flash's effect is hidden until it's judged.**
 - Checked by the compiler: the page gets at a flash's reading and cause only by a verdict at the

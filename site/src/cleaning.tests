@@ -27,6 +27,13 @@ test "a dead pixel isn't taken for a lit one either" {
   expect kept([:dead, :light(9), :dead, :light(0)]) == []
 }
 
+test "only a pixel with three photons or more glows beside a dead one" {
+  row: List<Reading> = [:light(2), :dead, :light(3), :light(9), :light(0), :dead, :dead]
+  image =
+    Map.of(List.filled_by(row.size, it => it), column => (Cell { column, row: 0 }, row[column]))
+  expect image.keys().filter(cell => glows_beside_dead(image, cell)).map(it => it.column) == [2]
+}
+
 test "a partner can lie in any of the six directions, but not round a corner" {
   middle = Cell { column: 0, row: 0 }
   way = camera.directions[each(0..6)]

@@ -73,6 +73,8 @@ proof fn reaches_by_spread(readings: [Permille], spread: Int, halves: Int) {
     == (halves <= 0 or halves * halves * (n * (n - 1) * n) <= 4 * max(spread, 900 * (n * (n - 1))))
 
   squares_expand(readings, n, total)
+
+  // This is why they agree: the two differ only by a factor of n.
   prove squared_deviations(readings, n, total) == n * spread
 }
 

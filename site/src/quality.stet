@@ -79,7 +79,7 @@ pub fn doubt(sectors: [List<Sample>]) -> Percent? {
     100 * lit_count >= 90 * sectors.size
   }
 
-  // Dead pixels alone never put a ring in doubt.
+  // Missing sectors alone never put a ring in doubt.
   claim if result is some(lowest) {
     sectors.any(it => is_seen_dark(it))
       and lowest == 100 * lit_count / sectors.size
