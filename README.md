@@ -10,7 +10,8 @@ cleans each one and fits a circle to it. You're the student in Namibia who says 
 4. **Finish the run** when the nights are settled, to see what really happened to the mirrors.
 
 The field guide shows each kind of flash, and the logbook opens any that you've judged. Your run is
-saved in the browser, where it outlasts a crash, and there's no server. The physics is a simplified model, not real data.
+saved in the browser, where it outlasts a crash, and there's no server. The physics is a simplified
+model, not real data.
 
 It's written in Stet, whose pages are experimental. It has been tried only in Chromium.
 
@@ -27,10 +28,11 @@ browser's storage full, someone can see a flash's effect or the truth, reload, a
 another tab saves meanwhile, this tab can never save, and all that's judged in it is lost. Stopping
 would rule out both, but would lock out anyone whose storage is full or turned off.
 
-**Should a sector be a gap if its working pixels are dark, though it has a dead one too?** Today it's
-missing, since the brief says that a dead pixel is never dark, and that pixel might have been the lit
-one. But this flatters broken rings. Beside the same light on a camera with no dead pixels, 800 arcs
-read 3 points more complete on average, and 26 at worst. 46 of them meet the advice, where 12 would.
+**Should a sector be a gap if its working pixels are dark, though it has a dead one too?** Today
+it's missing, since the brief says that a dead pixel is never dark, and that pixel might have been the
+lit one. But this flatters broken rings. Beside the same light on a camera with no dead pixels, 800
+arcs read 3 points more complete on average, and 26 at worst. 46 of them meet the advice, where 12
+would.
 
 So the figure stays, and a ring that's seen to be broken gets a question mark, and no check mark, if
 it passes only by its missing sectors. That leaves 5 of the 46, which would all have passed anyway.
