@@ -8,6 +8,7 @@ cleans each one and fits a circle to it. You're the student in Namibia who says 
 2. **Accept** (A) or **Reject** (R) it. Only then do you see its reading, and what it did to its night.
 3. Go to the **Next flash** (N). Three accepted rings put a night on the chart.
 4. **Finish the run** when the nights are settled, to see what really happened to the mirrors.
+   Or tune the **Limits** on the flashes that you've judged, and let them judge the rest.
 
 The field guide shows each kind of flash, and the logbook opens any that you've judged. Your run is
 saved in the browser, where it outlasts a crash, and there's no server. The physics is a simplified
@@ -21,21 +22,34 @@ It's written in Stet, whose pages are experimental. It has been tried only in Ch
     stet test --scripts # also kills a Chromium to check the save, and needs Python 3.10 or later
     stet release        # writes the site to site/dist
 
-## Open questions
+## Limits
 
-**Should judging stop while the run can't be saved?** Today it goes on, with a warning. So with the
-browser's storage full, someone can see a flash's effect or the truth, reload, and judge it again. If
-another tab saves meanwhile, this tab can never save, and all that's judged in it is lost. Stopping
-would rule out both, but would lock out anyone whose storage is full or turned off.
+Observers judge a sample by eye, tune limits on it, and apply those to the rest. The Limits tab does
+the same.
 
-**Should a sector be a gap if its working pixels are dark, though it has a dead one too?** Today
-it's missing, since the brief says that a dead pixel is never dark, and that pixel might have been the
-lit one. But this flatters broken rings. Beside the same light on a camera with no dead pixels, 800
-arcs read 3 points more complete on average, and 26 at worst. 46 of them meet the advice, where 12
-would.
+- A flash's **tallest bar** is its brightest solid bar against the usual, to the nearest tenth, with
+  a half going up. Dashed bars don't count.
+- A flash **passes** if the figures that it shows meet all four limits. Equal passes, and having no
+  solid bar meets the third. The limits don't change the advice or its check marks.
 
-So the figure stays, and a ring that's seen to be broken gets a question mark, and no check mark, if
-it passes only by its missing sectors. That leaves 5 of the 46, which would all have passed anyway.
+  | Limit | May be | Starts at |
+  |-|-|-|
+  | Least completeness | a whole 0 to 100 | 90 |
+  | Most stray light | a whole 0 to 100 | 5 |
+  | Tallest bar | 1.0 to 9.9, in tenths | 3.0 |
+  | Leave out rings with a question mark | ticked or not | ticked |
+
+- A typed limit is taken at Enter, or on leaving its box. Any other value is refused with a message,
+  and the last good one stands. The limits outlast a reload and a new run, and all tabs share them.
+- The **trial** is a second chart, made from the judged flashes that pass, whatever their verdicts.
+  It counts the limits' mistakes, and lists the flashes where they and the verdict disagree. Once the
+  run is over it adds the real efficiency and its average miss, but never an unjudged flash.
+- **Judge the rest by these limits** works from 20 verdicts until the run is over, and asks first. On
+  a yes, the limits in the question judge each flash that's left, by night and then number, all
+  together or not at all. Verdicts that another tab gave meanwhile stand, and if it ended or replaced
+  the run, nothing happens.
+- The logbook says whether each verdict was by hand or by limits, and an old save's are all by hand.
+  The results give the limits that judged, and score hand and limits separately.
 
 ## The rules that it keeps
 
@@ -88,7 +102,8 @@ panic. What the page draws from that code, and what the browser saves, is only t
 - **A verdict or a finish is final only once it's saved.** If the browser's storage is full, judging
   goes on, but a reload goes back to the last save. Flashes whose effects have been seen are then
   sealed again, and a finished run reopens. The page says so until a save works, and the browser asks
-  before a reload, though a phone may not. If another tab saves meanwhile, that tab's verdicts stand.
+  before a reload, though a phone may not. If another tab saves meanwhile, that tab's verdicts stand,
+  and this one can never save.
 
 **A night with too few accepted rings shows no estimate.**
 - Proved: a night has an estimate exactly when it has three or more accepted rings. It's their mean,
@@ -114,12 +129,19 @@ flashes, whole rings read within half a point of the truth on average.
 
 ## Where the brief was silent
 
+- Judging goes on under a warning while the run can't be saved, by limits too. Stopping would lock
+  out anyone whose storage is full or turned off.
+- An unlit sector with a dead pixel is never a gap, since that pixel might have been the lit one.
+  This flatters broken rings. Beside the same light on a camera with no dead pixels, 800 arcs read 3
+  points more complete on average, and 26 at worst. 46 of them meet the advice, where 12 would. The
+  question mark takes the check mark from all but 5 of the 46, which would have passed anyway.
+- A dim ring stays a little thinner than a bright one, since cleaning is the same for every flash.
 - A verdict is final, since changing one after seeing its effect would defeat the seal.
 - Nights with no estimate are all equally uncertain, so the queue finishes one before it starts another.
 - A night's error is the standard error of its mean, taking its rings to scatter by at least three
   points. It's settled at two points. A night has 20 flashes, so bad verdicts can leave it unsettled.
-- The keys judge the flash even if it's scrolled out of sight, unless the focus is in the field guide
-  or the logbook.
+- The keys judge the flash even if it's scrolled out of sight, unless the focus is in the field guide,
+  the logbook or the Limits tab.
 - Light that falls past the camera's edge is lost, so a ring that's cut off there is incomplete.
 - Stray light that lands on a dead pixel isn't known, and nothing is guessed for it. Of 400
   showers on a ring, 196 meet the advice, where 171 would with no dead pixels. All but one of the
