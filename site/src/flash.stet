@@ -40,6 +40,8 @@ pub type Flash {
   // How low the completeness could be, if it may have passed the advice only by dead pixels.
   pub readonly doubt: Percent?,
   pub readonly stray_light: Percent,
+  // The greatest strength of any stretch, in tenths. It's none if no stretch has a strength.
+  pub readonly tallest_bar: Int?,
   findings: Findings,
 }
 
@@ -81,6 +83,8 @@ fn analyze(seed: Seed, id: FlashId, cause: Cause, image: Image) -> Flash? {
       and flash.stray_light
         == quality.stray_light(flash.circle, kept, along, flash.findings.efficiency)
       and flash.doubt == quality.doubt(quality.by_sector(along))
+      and usual_efficiency(quality.by_sector(along)) is some(usual)
+      and flash.tallest_bar == quality.tallest_bar(quality.by_sector(along), usual)
       and flash.stretches.size == ring.sector_count
       and every index, stretch in flash.stretches {
         stretch.sector == quality.sector(quality.by_sector(along)[index])
@@ -102,18 +106,19 @@ fn analyze(seed: Seed, id: FlashId, cause: Cause, image: Image) -> Flash? {
   usual = try usual_efficiency(sectors)
   stretches = sectors.map(it => Stretch {
     sector: quality.sector(it),
-    strength: quality.brightness(it).map(found => F64(found) / usual),
+    strength: quality.brightness(it).map(found => F64(found) / F64(usual)),
   })
 
   Flash {
     seed,
     id,
-    pixels: shade_pixels(image, hits, fitted, ring.peak_light() * usual / 1000.0),
+    pixels: shade_pixels(image, hits, fitted, ring.peak_light() * F64(usual) / 1000.0),
     circle: fitted,
     stretches,
     completeness: quality.completeness(stretches.map(it => it.sector)),
     doubt: quality.doubt(sectors),
     stray_light: quality.stray_light(fitted, hits, samples, efficiency),
+    tallest_bar: quality.tallest_bar(sectors, usual),
     findings: Findings { efficiency, cause },
   }
 }
@@ -176,10 +181,10 @@ pub proof fn dead_pixels_make_no_gap(fitted: Circle, image: Image, mended: Image
 }
 
 // The median efficiency of the lit sectors, which neither a gap nor a shower moves much.
-fn usual_efficiency(sectors: [List<Sample>]) -> F64? {
+fn usual_efficiency(sectors: [List<Sample>]) -> Permille? {
   lit = sectors.filter(it => quality.sector(it) == :lit)
   readings = lit.filter_map(it => ring.efficiency(it)).filter(it => it > 0).sorted()
-  F64(try readings.get(readings.size / 2))
+  readings.get(readings.size / 2)
 }
 
 fn shade_pixels(image: Image, hits: [Hit], fitted: Circle, usual_light: F64) -> List<Pixel> {

@@ -68,6 +68,13 @@ test "a flawed flash that passes the advice still shows a bump or a dip" {
   }
 }
 
+test "the tallest bar is the tallest that's drawn, to the nearest tenth" {
+  for flash in survey() {
+    drawn = flash.stretches.filter_map(it => it.strength).max() else panic("no bar is solid")
+    expect flash.tallest_bar is some(tenths) and (F64(tenths) - 10.0 * drawn).abs() <= 0.5 + 1e-9
+  }
+}
+
 // The flashes of one kind in forty runs, each beside the same light on a camera with no dead
 // pixels.
 fn twins(cause: Cause) -> List<(Flash, Flash)> {

@@ -1,5 +1,5 @@
-// The figures that a ring is judged by. The two that are shown as they are, its completeness and
-// its stray light, are both shares, so neither says how bright it is.
+// The figures that a ring is judged by. Its completeness, its stray light and its tallest bar are
+// each set against its own light, so none of them says how bright it is.
 import ./circle { Circle }
 import ./cleaning { Hit }
 import ./ring { Permille, Sample }
@@ -35,6 +35,22 @@ pub fn brightness(samples: [Sample]) -> Permille? {
   } else {
     none
   }
+}
+
+// The brightest sector against the `usual` one, in tenths. A sector that has no brightness is drawn
+// as a gap or in dashes, and doesn't count.
+pub fn tallest_bar(sectors: [List<Sample>], usual: Permille) -> Int? {
+  require usual > 0
+  claim (result is none) == sectors.all(it => brightness(it) is none)
+
+  // No solid bar rounds to more than this, and one rounds to just this. A half goes up.
+  claim if result is some(tenths) {
+    sectors.all(it => 20 * (brightness(it) else 0) < (2 * tenths + 1) * usual)
+      and sectors.any(it => brightness(it) is some(bar) and (2 * tenths - 1) * usual <= 20 * bar)
+  }
+
+  brightest = try sectors.filter_map(it => brightness(it)).max()
+  (20 * brightest + usual) / (2 * usual)
 }
 
 // Whether working pixels were due more of a sector's light than dead ones.

@@ -71,3 +71,28 @@ test "dead pixels on the ring don't make the stray light look larger" {
   // Taking the dead quarter for dark would give 47%.
   expect 39 <= stray_in(with_shower(with_dead(ring_image(middle_ring, 0.8), is_top_right))) <= 40
 }
+
+// A sector with one lit pixel that reads this efficiency, beside one that's dead.
+fn sector_reading(efficiency: Int, due_to_dead: Size = 0) -> List<Sample> {
+  lit = Sample {
+    cell: camera.Cell { column: 0, row: 0 },
+    sector: 0,
+    reading: :light(efficiency),
+    expected: 1_000_000,
+    is_kept: true,
+    glows_beside_dead: false,
+  }
+
+  [lit, Sample { ..lit, reading: :dead, expected: due_to_dead, is_kept: false }]
+}
+
+test "the tallest bar is rounded to a tenth, with a half going up" {
+  expect tallest_bar([sector_reading(800), sector_reading(1159)], 800) == 14
+  expect tallest_bar([sector_reading(1160), sector_reading(800)], 800) == 15
+}
+
+test "a dashed bar is never the tallest, even if no bar is solid" {
+  dashed = sector_reading(4000, due_to_dead: 1_000_000)
+  expect tallest_bar([dashed, sector_reading(800)], 800) == 10
+  expect tallest_bar([dashed], 800) is none
+}

@@ -6,6 +6,9 @@ import ./sky { Cause }
 
 pub fn points(tenths: Int) -> Text { (F64(tenths) / 10.0).to_fixed(1) }
 pub fn percent(tenths: Int) -> Text { "{points(tenths)}%" }
+pub fn times(tenths: Int) -> Text { "{points(tenths)}×" }
+
+pub fn tallest_bar(tenths: Int?) -> Text { tenths.map(it => times(it)) else "none" }
 
 pub fn with_error(found: Estimate) -> Text { "{points(found.efficiency)} ± {percent(found.error)}" }
 

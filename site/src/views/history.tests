@@ -31,6 +31,7 @@ test "an old flash opens with the effect that it had, and can't be judged again"
   work_through(tab, ["Accept", "Accept"])
   tab.click(role(:button, "Night 1, flash 1"))
   expect text_of(tab, "dialog .gauge strong") == "75% | 1%"
+  expect text_of(tab, "dialog .tallest") == "Tallest bar 1.4×"
   expect text_of(tab, "dialog .reading") == "58.5%"
   expect text_of(tab, "dialog .effect") == "Night 1 has 1 of the 3 rings that it needs."
   expect text_of(tab, "dialog button") == "Close"

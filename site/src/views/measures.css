@@ -13,6 +13,9 @@
 small { color: var(--muted-foreground); font-size: 0.75rem; }
 
 .profile { grid-column: 1 / -1; }
+.caption { display: flex; flex-wrap: wrap; gap: 0 0.5rem; justify-content: space-between; align-items: baseline; }
+.tallest { margin: 0; color: var(--muted-foreground); font-size: 0.85rem; line-height: 1; white-space: nowrap; }
+.tallest b { color: var(--foreground); font-size: 1.05rem; font-variant-numeric: tabular-nums; }
 .bars { display: flex; gap: 2px; align-items: end; height: 4rem; margin-top: 0.25rem; border-bottom: 1px solid var(--border); }
 .bar { flex: 1; border-radius: 2px 2px 0 0; transition: height 300ms; }
 .bar.lit { height: clamp(2px, var(--strength) * 36%, 100%); background: var(--ring-light); }

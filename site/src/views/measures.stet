@@ -2,6 +2,7 @@
 import icons { Icon }
 import ../flash { Flash, Stretch }
 import ../quality { Percent, Sector, least_completeness, most_stray_light }
+import ../wording
 
 pub view Measures(flash: Flash) {
   <div class="measures">
@@ -56,7 +57,10 @@ view Gauge(label: Str, percent: Percent, advice: Str, good: (Int, Int), is_in_do
 // The ring unrolled, which shows a shower that's hiding on it as a bump.
 view Profile(flash: Flash) {
   <div class="profile">
-    <h3>"Light around the ring"</h3>
+    <div class="caption">
+      <h3>"Light around the ring"</h3>
+      <p class="tallest">"Tallest bar " <b>{wording.tallest_bar(flash.tallest_bar)}</b></p>
+    </div>
     <div class="bars" role="img" aria-label={describe(flash)}>
       for index, stretch in flash.stretches key index {
         <div
@@ -81,6 +85,10 @@ fn bar_of(stretch: Stretch) -> Sector {
 fn describe(flash: Flash) -> Text {
   gaps = flash.stretches.count(it => it.sector == :gap)
   missing = flash.stretches.count(it => bar_of(it) == :missing)
-  peak = flash.stretches.filter_map(it => it.strength).max() else 0.0
-  "Sectors with a gap: {gaps}. Missing: {missing}. The brightest is {peak.to_fixed(1)} times the usual."
+  peak = match flash.tallest_bar {
+    some(tenths) => "The brightest is {wording.points(tenths)} times the usual."
+    none => "No bar is solid."
+  }
+
+  "Sectors with a gap: {gaps}. Missing: {missing}. {peak}"
 }

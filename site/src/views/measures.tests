@@ -54,3 +54,14 @@ test "a whole ring's sector that's mostly dead pixels isn't drawn as a shower's 
   usual_height = 0.36 * (tab.bounding_box(css(".bars")).height - 1.0)
   expect tab.bounding_boxes(css(".bar")).count(bar => bar.height > 2.0 * usual_height) == 0
 }
+
+test "a flash shows its tallest bar" {
+  (judged, shown) = each((0, "1.4×"), (10, "2.0×"), (15, "2.4×"))
+  expect text_of(open_with(rejected(1, judged)), ".tallest") == "Tallest bar {shown}"
+}
+
+test "a dashed bar beside dead pixels isn't the tallest" {
+  tab = open_with(run.nights()[..4].flat_map(night => rejected(night, 20)) + rejected(5, 17))
+  expect text_of(tab, ".tallest") == "Tallest bar 1.6×"
+  expect tab.name_of(css(".bars")).ends_with("The brightest is 1.6 times the usual.")
+}
