@@ -20,7 +20,7 @@
 .marks > .dot { left: 76%; width: 4px; height: 4px; border-radius: 50%; background: var(--ring-light); opacity: 0.8; }
 
 /* A ring that's off the axis is an arrow at its end. */
-.marks > .dot:is(.above, .below) { width: 8px; height: 7px; border-radius: 0; clip-path: polygon(50% 0, 100% 100%, 0 100%); }
+.marks > .dot:is(.above, .below), .sample.off-axis { width: 8px; height: 7px; border-radius: 0; background: var(--ring-light); clip-path: polygon(50% 0, 100% 100%, 0 100%); }
 .marks > .dot.below { rotate: 180deg; }
 
 .marks > .error-bar { width: 0.9rem; translate: -50% 0; border-block: 1.5px solid var(--tone); background: linear-gradient(var(--tone) 0 0) center / 1.5px 100% no-repeat; }

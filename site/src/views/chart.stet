@@ -96,6 +96,7 @@ pub view ChartKey(shows_truth: Bool) {
     <li><i class="sample settled"></i>"Settled"</li>
     <li><i class="sample"></i>"Still uncertain"</li>
     <li><i class="sample one-ring"></i>"One accepted ring"</li>
+    <li><i class="sample off-axis"></i>"A reading off the axis"</li>
     if shows_truth { <li><i class="sample real"></i>"The real efficiency"</li> }
   </ul>
 }

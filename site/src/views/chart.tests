@@ -48,6 +48,7 @@ test "a ring that's off the axis is marked as such" {
   expect tab.count(css(".nights li:nth-child(1) .dot.above")) == 1
   expect tab.count(css(".nights li:nth-child(2) .dot.below")) == 1
   expect tab.count(css(".dot.above, .dot.below")) == 2
+  expect text_of(tab, ".progress .key li:has(.off-axis)") == "A reading off the axis"
 }
 
 test "the chart doesn't move for a flash until it's accepted" {
