@@ -15,6 +15,7 @@ import ./sky
 import ./truth
 import ./views/judging { Judging }
 import ./views/progress { Progress }
+import ./views/tuning { Tuning }
 import ./views/viewer { Viewer }
 
 // Nothing on the page can get at a flash's findings except by giving a verdict on it at the desk.
@@ -39,6 +40,7 @@ claim before desk.start_over(_) { dialog.confirm returned true }
 table Volume | title: Str {
   guide      | "Field guide"
   logbook    | "Logbook"
+  limits     | "Limits"
 }
 
 view Page() {
@@ -91,7 +93,7 @@ view Shelf() {
   // The camera may be out of sight from here, so a key that's typed here mustn't judge its flash.
   <section
     class="panel shelf"
-    aria-label="Field guide and logbook"
+    aria-label="Field guide, logbook and limits"
     on.keydown={event.stop_propagation()}
   >
     <tabs.Tabs
@@ -107,6 +109,7 @@ view Shelf() {
       match @open {
         :guide => <Guide/>
         :logbook => <History key={desk.book.seed}/>
+        :limits => <Tuning key={desk.book.seed}/>
       }
     </tabs.Panel>
   </section>

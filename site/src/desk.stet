@@ -1,7 +1,8 @@
-// The page's state: the saved logbook, and which flash is on the screen.
+// The page's state: the saved logbook and limits, and which flash is on the screen.
 import page
 import storage
 import ./flash
+import ./limits { Limit }
 import ./logbook { Logbook, Verdict }
 import ./plot
 import ./queue
@@ -20,6 +21,9 @@ var area = move_old_save()
 live saved =
   storage.slot("logbook", @spare_run, area: @area, on.outside_change: @just_judged = none)
 
+// These are saved apart from the logbook, so that they outlast its run and can't disturb it.
+live saved_limits = storage.slot("limits", limits.starting, area: :unsent)
+
 // The save may be cleared while the page is open, so a spare that's been used is replaced.
 task replace_spare {
   run while @saved.found?.seed == @spare_run.seed
@@ -31,6 +35,9 @@ pub live book = @saved.value
 pub live nights = plot.columns(@book)
 pub live waiting = queue.next(@book)
 pub live mirrors = truth.revealed(@book)
+
+pub live own_limits = @saved_limits.value
+pub live are_limits_unsaved = @saved_limits.has_failed
 
 // A save that's damaged after it was read costs nothing, since this tab still has the run.
 pub live is_unreadable = @saved.is_unreadable and @saved.found is none
@@ -73,8 +80,16 @@ pub fn judge(verdict: Verdict) {
   if @saved.change(it => it.judge(judged, verdict)) { @just_judged = judged.id }
 }
 
+// Returns false if what was typed is refused.
+pub fn set_limit(limit: Limit, typed: Str) -> Bool { @saved_limits.change(it => it.set(limit, typed)) }
+
+pub fn leave_out_doubtful(is_left_out: Bool) {
+  @saved_limits.change(it => it.leaves_out_doubtful = is_left_out)
+}
+
 pub fn save_again() {
   @saved.change(_ => {})
+  if @are_limits_unsaved { @saved_limits.change(_ => {}) }
 }
 
 pub fn show_next() { @just_judged = none }

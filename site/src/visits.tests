@@ -3,7 +3,7 @@
 //     flash         1        2       3      4      5      6
 //     cause         clipped  shower  whole  whole  whole  arc
 //     reading       58.5     81.0    84.5   81.5   75.6   60.2
-import test_tabs { BrowserTab, css, open_tab }
+import test_tabs { BrowserTab, css, open_tab, role }
 import ./written { Line, logbook_text }
 
 pub fn open_with(lines: [Line]) -> BrowserTab {
@@ -20,6 +20,16 @@ pub fn work_through(tab: BrowserTab, verdicts: [Str]) {
     tab.click(verdict)
     tab.click("Next flash")
   }
+}
+
+pub fn open_limits(tab: BrowserTab) -> BrowserTab {
+  tab.click(role(:tab, "Limits"))
+  tab
+}
+
+pub fn set_limit(tab: BrowserTab, label: Str, typed: Str) {
+  tab.type(label, typed)
+  tab.press("enter")
 }
 
 pub fn text_of(tab: BrowserTab, selector: Str) -> Text { tab.texts(css(selector)).join(" | ") }

@@ -1,0 +1,62 @@
+// The limits that the student sets on a flash's figures.
+import json { Json }
+import ./quality { Percent }
+
+// A limit on the tallest bar, in tenths.
+pub type BarLimit = Int where 10 <= it <= 99
+
+pub data Limits is Json {
+  least_completeness: Percent,
+  most_stray_light: Percent,
+  tallest_bar: BarLimit,
+  leaves_out_doubtful: Bool,
+}
+
+pub const starting = Limits {
+  least_completeness: 90,
+  most_stray_light: 5,
+  tallest_bar: 30,
+  leaves_out_doubtful: true,
+}
+
+// The three limits that are typed.
+pub type Limit = completeness | stray_light | tallest_bar
+
+type Tenths = Decimal(1)
+
+// Returns false if what was typed isn't a value that this limit can have.
+pub fn Limits.set(edit self, limit: Limit, typed: Str) -> Bool {
+  claim result
+    == (Tenths.read(typed) is some(number)
+      and if limit == :tallest_bar {
+        10 <= number.units <= 99
+      } else {
+        0 <= number.units <= 1000 and number.units % 10 == 0
+      })
+
+  // The last good value stands, and a good one changes only its own limit.
+  claim if not result { self == old self }
+  claim if result and Tenths.read(typed) is some(number) {
+    match limit {
+      :completeness => 10 * @least_completeness == number.units
+        and self == Limits { ..old self, least_completeness: @least_completeness }
+      :stray_light => 10 * @most_stray_light == number.units
+        and self == Limits { ..old self, most_stray_light: @most_stray_light }
+      :tallest_bar => @tallest_bar == number.units
+        and self == Limits { ..old self, tallest_bar: @tallest_bar }
+    }
+  }
+
+  tenths = Tenths.read(typed)?.units else return false
+  match limit {
+    :completeness => @least_completeness = whole_percent(tenths) else return false
+    :stray_light => @most_stray_light = whole_percent(tenths) else return false
+    :tallest_bar => @tallest_bar = BarLimit.of(tenths) else return false
+  }
+
+  true
+}
+
+fn whole_percent(tenths: Int) -> Percent? {
+  if tenths % 10 == 0 { Percent.of(tenths / 10) } else { none }
+}
