@@ -15,7 +15,7 @@ limits site
   // Only the saved logbook can bring out the truth, and only the desk can save it. plot.stet can
   // reach the truth, so the views may call only what lays out the chart.
   only site/src/desk, site/src/plot may use site/src/truth.stet
-  only site/src/desk may use site/src/plot.stet except site/src/plot.axis, site/src/plot.Axis.height_of, site/src/plot.Axis.ticks, site/src/plot.Column.is_settled
+  only site/src/desk may use site/src/plot.stet except site/src/plot.column_of, site/src/plot.axis, site/src/plot.Axis.height_of, site/src/plot.Axis.ticks, site/src/plot.Column.is_settled
   only site/src/desk may use Storage
 
 ui site/

@@ -1,5 +1,6 @@
 // The limits that the student sets on a flash's figures.
 import json { Json }
+import ./flash { Flash }
 import ./quality { Percent }
 
 // A limit on the tallest bar, in tenths.
@@ -17,6 +18,40 @@ pub const starting = Limits {
   most_stray_light: 5,
   tallest_bar: 30,
   leaves_out_doubtful: true,
+}
+
+// What a flash shows that the limits go by. `has_doubt` is its question mark.
+pub data Figures is Json {
+  completeness: Percent,
+  stray_light: Percent,
+  tallest_bar: Int?,
+  has_doubt: Bool,
+}
+
+pub fn figures_of(flash: Flash) -> Figures {
+  claim (result.completeness, result.stray_light) == (flash.completeness, flash.stray_light)
+  claim result.tallest_bar == flash.tallest_bar and result.has_doubt == (flash.doubt is not none)
+
+  Figures {
+    completeness: flash.completeness,
+    stray_light: flash.stray_light,
+    tallest_bar: flash.tallest_bar,
+    has_doubt: flash.doubt is not none,
+  }
+}
+
+pub fn Limits.passes(self, figures: Figures) -> Bool {
+  // A flash fails only by going past a limit, so equal passes, and so does having no solid bar.
+  claim (not result)
+    == (figures.completeness < @least_completeness
+      or figures.stray_light > @most_stray_light
+      or (figures.tallest_bar is some(bar) and bar > @tallest_bar)
+      or (figures.has_doubt and @leaves_out_doubtful))
+
+  figures.completeness >= @least_completeness
+    and figures.stray_light <= @most_stray_light
+    and (figures.tallest_bar else 0) <= @tallest_bar
+    and not (@leaves_out_doubtful and figures.has_doubt)
 }
 
 // The three limits that are typed.

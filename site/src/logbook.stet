@@ -2,6 +2,7 @@
 import json { Json }
 import ./estimate { Estimate }
 import ./flash { Flash }
+import ./limits { Figures }
 import ./quality { Percent }
 import ./ring { Permille }
 import ./run { FlashId, Night, Seed }
@@ -17,6 +18,8 @@ pub data Entry is Json {
   stray_light: Percent,
   efficiency: Permille,
   cause: Cause,
+  // Keeping these spares the trial from making the flash again. An earlier version saved none.
+  figures: Figures? = none,
 }
 
 pub fn Entry.is_good_call(self) -> Bool { (@verdict == :accepted) == (@cause == :whole) }
@@ -70,6 +73,7 @@ pub fn Logbook.judge(edit self, flash: Flash, verdict: Verdict) -> Bool {
       and entry.verdict == verdict
       and (entry.completeness, entry.stray_light) == (flash.completeness, flash.stray_light)
       and (entry.efficiency, entry.cause) == (flash.unseal().efficiency, flash.unseal().cause)
+      and entry.figures == limits.figures_of(flash)
   }
 
   // An accepted ring adds one reading to its own night. Nothing else changes any night's readings.
@@ -88,6 +92,7 @@ pub fn Logbook.judge(edit self, flash: Flash, verdict: Verdict) -> Bool {
     stray_light: flash.stray_light,
     efficiency: findings.efficiency,
     cause: findings.cause,
+    figures: limits.figures_of(flash),
   })
 
   true

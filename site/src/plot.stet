@@ -3,7 +3,7 @@ import ./estimate { Estimate }
 import ./logbook { Logbook }
 import ./queue
 import ./ring { Permille }
-import ./run { Night }
+import ./run { Mirrors, Night }
 import ./truth
 
 // One night. `dots` are the readings behind its estimate, and `truth` is the real efficiency.
@@ -41,15 +41,25 @@ fn column(book: Logbook, night: Night) -> Column {
   claim (result.truth is none) == (queue.next(book) is not none)
   claim if result.truth is some(real) { real == run.mirrors(book.seed).efficiency(night) }
 
-  readings = book.readings(night)
-  found = book.estimate(night)
+  judged = book.entries.count(entry => entry.id.night == night)
+  column_of(night, judged, book.readings(night), truth.revealed(book))
+}
+
+// The main chart and the trial both draw a night from this.
+pub fn column_of(
+  night: Night,
+  judged: Int,
+  take readings: List<Permille>,
+  mirrors: Mirrors?,
+) -> Column {
+  found = estimate.from_readings(readings)
   Column {
     night,
-    judged: book.entries.count(entry => entry.id.night == night),
+    judged,
     accepted: readings.size,
     estimate: found,
     dots: if found is none { [] } else { readings },
-    truth: truth.revealed(book).map(mirrors => mirrors.efficiency(night)),
+    truth: mirrors.map(it => it.efficiency(night)),
   }
 }
 

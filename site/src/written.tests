@@ -1,5 +1,6 @@
 // Logbooks with readings that a test chooses.
 import json
+import ./flash
 import ./logbook { Entry, Logbook, Verdict }
 import ./ring { Permille }
 import ./run { FlashId, Night }
@@ -41,4 +42,14 @@ pub fn logbook_text(lines: [Line]) -> Text {
 
 pub fn logbook_of(lines: [Line]) -> Logbook {
   json.try_decode<Logbook>(logbook_text(lines)) else panic("the logbook can't be read")
+}
+
+// The run's first flashes with their real readings, in order of night and number.
+pub fn judged_book(count: Size, verdict: Verdict) -> Logbook {
+  var book = Logbook(seed)
+  for index in 0..count {
+    _ = book.judge(flash.observe(seed, FlashId { night: index / 20 + 1, number: index % 20 + 1 }), verdict)
+  }
+
+  book
 }
