@@ -7,6 +7,7 @@ import ./logbook { Logbook, Verdict }
 import ./plot
 import ./queue
 import ./run { FlashId, Seed }
+import ./trial
 import ./truth
 
 // This is the run that someone gets if they have none saved.
@@ -38,6 +39,9 @@ pub live mirrors = truth.revealed(@book)
 
 pub live own_limits = @saved_limits.value
 pub live are_limits_unsaved = @saved_limits.has_failed
+
+live sample = trial.sample(@book)
+pub live tried = trial.of(@sample, @own_limits, @mirrors)
 
 // A save that's damaged after it was read costs nothing, since this tab still has the run.
 pub live is_unreadable = @saved.is_unreadable and @saved.found is none

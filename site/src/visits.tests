@@ -3,13 +3,19 @@
 //     flash         1        2       3      4      5      6
 //     cause         clipped  shower  whole  whole  whole  arc
 //     reading       58.5     81.0    84.5   81.5   75.6   60.2
+import json
 import test_tabs { BrowserTab, css, open_tab, role }
-import ./written { Line, logbook_text }
+import ./written { Line, judged_book, logbook_text }
 
-pub fn open_with(lines: [Line]) -> BrowserTab {
+pub fn open_with(lines: [Line]) -> BrowserTab { open_saved(logbook_text(lines)) }
+
+// As if the first flashes had been rejected one by one.
+pub fn open_rejected(count: Size) -> BrowserTab { open_saved(json.encode(judged_book(count, :rejected))) }
+
+fn open_saved(text: Str) -> BrowserTab {
   // A test can't reach :unsent until the page has been there.
   tab = open_tab("/")
-  tab.store(:unsent, "logbook", logbook_text(lines), is_heard: false)
+  tab.store(:unsent, "logbook", text, is_heard: false)
   tab.reload()
   tab
 }

@@ -12,6 +12,8 @@ pub fn tallest_bar(tenths: Int?) -> Text { tenths.map(it => times(it)) else "non
 
 pub fn with_error(found: Estimate) -> Text { "{points(found.efficiency)} ± {percent(found.error)}" }
 
+pub fn miss(tenths: Int?) -> Text { tenths.map(it => "{points(it)} points") else "No estimates" }
+
 pub fn change(tenths: Int) -> Text {
   if tenths == 0 { return "stayed level" }
   "{if tenths < 0 { "fell" } else { "rose" }} {points(tenths.abs())} points"

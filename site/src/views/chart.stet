@@ -5,8 +5,8 @@ import ../plot { Axis, Column }
 import ../run { Night }
 import ../wording
 
-// `favored` is the night that the queue is on.
-pub view Chart(nights: [Column], favored: Night?) {
+// `favored` is the night that the queue is on. A trial's rings are those that pass the limits.
+pub view Chart(nights: [Column], favored: Night?, is_trial: Bool = false) {
   axis = plot.axis(nights)
 
   <div class="chart">
@@ -17,18 +17,25 @@ pub view Chart(nights: [Column], favored: Night?) {
     </div>
     if nights.all(night => night.estimate is none and night.truth is none) {
       <p class="hint">
-        "Accept {fewest_rings} rings from a night, and its efficiency will appear here."
+        if is_trial {
+          "A night will appear here once {fewest_rings} of its judged rings pass."
+        } else {
+          "Accept {fewest_rings} rings from a night, and its efficiency will appear here."
+        }
       </p>
     }
-    <ol class="nights" aria-label="Efficiency by night">
+    <ol
+      class="nights"
+      aria-label={if is_trial { "Trial efficiency by night" } else { "Efficiency by night" }}
+    >
       for night in nights {
         <li class.favored={night.night == favored} class.settled={night.is_settled()}>
           <div
             class="marks"
             role="img"
             tabindex="0"
-            aria-label={describe(night)}
-            data-tip={describe(night)}
+            aria-label={describe(night, is_trial)}
+            data-tip={describe(night, is_trial)}
             data-tip-side="top"
           >
             <Marks night={night} axis={axis}/>
@@ -80,7 +87,7 @@ view Waiting(accepted: Int) {
   </div>
 }
 
-fn describe(night: Column) -> Text {
+fn describe(night: Column, is_trial: Bool) -> Text {
   result = match night.estimate {
     some(found) => "{wording.with_error(found)} from {night.accepted} rings"
     none => "no estimate, with {night.accepted} of {fewest_rings} rings"
@@ -88,14 +95,17 @@ fn describe(night: Column) -> Text {
 
   truth = if night.truth is some(real) { ", and really {wording.percent(real)}" } else { "" }
   supply = if night.judged == run.flashes_per_night { ". It has no flashes left." } else { "" }
-  "Night {night.night}: {result}{truth}{supply}"
+  name = if is_trial { "Trial, night" } else { "Night" }
+  "{name} {night.night}: {result}{truth}{supply}"
 }
 
-pub view ChartKey(shows_truth: Bool) {
+pub view ChartKey(shows_truth: Bool, is_trial: Bool = false) {
   <ul class="key" aria-label="Key to the chart">
     <li><i class="sample settled"></i>"Settled"</li>
     <li><i class="sample"></i>"Still uncertain"</li>
-    <li><i class="sample one-ring"></i>"One accepted ring"</li>
+    <li>
+      <i class="sample one-ring"></i>if is_trial { "One passing ring" } else { "One accepted ring" }
+    </li>
     <li><i class="sample off-axis"></i>"A reading off the axis"</li>
     if shows_truth { <li><i class="sample real"></i>"The real efficiency"</li> }
   </ul>

@@ -79,10 +79,9 @@ fn compare(mirrors: run.Mirrors, nights: [Measured], night: Night) -> Text {
 
 view Scores(nights: [Measured]) {
   tally = report.tally(desk.book)
-  miss = report.average_miss(nights).map(it => "{wording.points(it)} points")
 
   <dl class="scores">
-    <div><dt>"Average miss"</dt><dd>{miss else "No estimates"}</dd></div>
+    <div><dt>"Average miss"</dt><dd>{wording.miss(report.average_miss(nights))}</dd></div>
     <div><dt>"Good calls"</dt><dd>"{tally.good_calls} of {tally.judged}"</dd></div>
     <div><dt>"Bad rings accepted"</dt><dd>"{tally.bad_accepted}"</dd></div>
     <div><dt>"Good rings rejected"</dt><dd>"{tally.good_rejected}"</dd></div>

@@ -1,7 +1,8 @@
-// The Limits tab, where the student sets their limits.
+// The Limits tab, where the student sets their limits and tries them out.
 import ../desk
 import ../limits { Limit, Limits }
 import ../wording
+import ./tryout { Tryout }
 
 // The box that a limit is typed in.
 data Box { label: Str, value: Text, unit: Str, least: Str, most: Str, step: Str, rule: Str }
@@ -40,6 +41,7 @@ pub view Tuning() {
       <h2>"Your limits"</h2>
       <Boxes/>
     </section>
+    <Tryout/>
   </div>
 }
 
