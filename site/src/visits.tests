@@ -34,7 +34,7 @@ pub fn open_limits(tab: BrowserTab) -> BrowserTab {
 }
 
 pub fn set_limit(tab: BrowserTab, label: Str, typed: Str) {
-  tab.type(label, typed)
+  tab.type(role(:field, label), typed)
   tab.press("enter")
 }
 

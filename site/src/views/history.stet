@@ -87,7 +87,7 @@ pub view History() {
   if @opened is some(id) { <Review id={id} on.close={@opened = none}/> }
 }
 
-view Review(id: FlashId, on.close) {
+pub view Review(id: FlashId, on.close) {
   effect = desk.book.effect_of(id) else return
   judged = flash.observe(desk.book.seed, id)
 

@@ -2,6 +2,7 @@
 import ../desk
 import ../limits { Limit, Limits }
 import ../wording
+import ./disputes { Disputes }
 import ./tryout { Tryout }
 
 // The box that a limit is typed in.
@@ -42,6 +43,7 @@ pub view Tuning() {
       <Boxes/>
     </section>
     <Tryout/>
+    <Disputes/>
   </div>
 }
 

@@ -1,4 +1,4 @@
-import test_tabs { BrowserTab, css, open_tab }
+import test_tabs { BrowserTab, css, open_tab, role }
 import ../visits { heading, open_limits, open_with, set_limit, text_of }
 
 with test_tabs
@@ -7,7 +7,7 @@ const doubt_box = "Leave out rings with a question mark"
 
 fn shown_limits(tab: BrowserTab) -> (Text, Bool) {
   boxes = ["Least completeness", "Most stray light", "Tallest bar"]
-  (boxes.map(it => tab.value(it)).join(" "), tab.is_checked(doubt_box))
+  (boxes.map(it => tab.value(role(:field, it))).join(" "), tab.is_checked(doubt_box))
 }
 
 test "the limits outlast a reload and a new run, and other tabs follow them" {
@@ -38,11 +38,11 @@ test "a value that a limit can't have is refused, and the last good one stands" 
 
 test "leaving a box takes its value, and a good one ends the message" {
   tab = open_limits(open_with([]))
-  tab.type("Tallest bar", each("0.9", "10", "2.35"))
+  tab.type(role(:field, "Tallest bar"), each("0.9", "10", "2.35"))
   tab.press("tab")
   expect text_of(tab, ".refusal")
     == "Tallest bar has to be from 1.0 to 9.9, in tenths, so it stays at 3.0."
-  tab.type("Tallest bar", "9.9")
+  tab.type(role(:field, "Tallest bar"), "9.9")
   tab.press("tab")
   expect text_of(tab, ".refusal") == "" and shown_limits(tab) == ("90 5 9.9", true)
 }

@@ -1,0 +1,46 @@
+import test_tabs { css, role }
+import ../visits { open_limits, open_rejected, open_with, set_limit, text_of, work_through }
+
+with test_tabs
+
+test "both kinds of disagreement are listed, and no agreement is" {
+  tab = open_limits(open_with([]))
+  expect tab.is_visible("The limits don't disagree with any verdict.")
+  work_through(tab, ["Accept", "Reject", "Reject", "Accept"])
+  expect tab.texts(css(".disputes tbody tr")) == [
+    "Night 1, flash 1 Accepted, but fails 75% 1% 1.4× Cut off by the edge",
+    "Night 1, flash 3 Rejected, but passes 100% 3% 1.7× Whole ring",
+  ]
+}
+
+test "the list follows the limits" {
+  tab = open_limits(open_rejected(20))
+  for (typed, count) in [("3.0", 13), ("2.4", 13), ("2.3", 12), ("1.9", 11)] {
+    set_limit(tab, "Tallest bar", typed)
+    listed = tab.texts(css(".disputes .link"))
+    expect listed.size == count and listed.has("Night 1, flash 16") == (count == 13)
+  }
+}
+
+test "a ring with a question mark is listed with it" {
+  tab = open_limits(open_rejected(40))
+  tab.click("Leave out rings with a question mark")
+  tab.click(css("th button", text: "Completeness"))
+  doubtful = tab.texts(css(".disputes tbody tr")).filter(it => it.contains("%?"))
+  expect doubtful.map(it => it.first_bytes(17)).sorted()
+    == ["Night 2, flash 19", "Night 2, flash 20"]
+}
+
+test "a listed flash opens as it does in the logbook" {
+  tab = open_rejected(20)
+  opened = ["Logbook", "Limits"].map(volume => {
+    tab.click(role(:tab, volume))
+    tab.press_in(role(:button, "Night 1, flash 16"), "enter")
+    shown = text_of(tab, "dialog")
+    tab.click("Close")
+    shown
+  })
+
+  expect opened[0] == opened[1] and opened[1].contains("Tallest bar 2.4×")
+  expect tab.is_focused(role(:button, "Night 1, flash 16"))
+}
