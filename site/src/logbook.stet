@@ -2,11 +2,14 @@
 import json { Json }
 import ./estimate { Estimate }
 import ./flash { Flash }
-import ./limits { Figures }
+import ./limits { Figures, Limits }
 import ./quality { Percent }
 import ./ring { Permille }
 import ./run { FlashId, Night, Seed }
 import ./sky { Cause }
+
+// Limits may judge the rest once this many flashes have been judged.
+pub const least_sample = 20
 
 pub type Verdict = accepted | rejected
 pub Verdict is Json
@@ -20,6 +23,8 @@ pub data Entry is Json {
   cause: Cause,
   // Keeping these spares the trial from making the flash again. An earlier version saved none.
   figures: Figures? = none,
+  // The limits that gave the verdict. It's none for one that was given by hand.
+  by_limits: Limits? = none,
 }
 
 pub fn Entry.is_good_call(self) -> Bool { (@verdict == :accepted) == (@cause == :whole) }
@@ -74,6 +79,7 @@ pub fn Logbook.judge(edit self, flash: Flash, verdict: Verdict) -> Bool {
       and (entry.completeness, entry.stray_light) == (flash.completeness, flash.stray_light)
       and (entry.efficiency, entry.cause) == (flash.unseal().efficiency, flash.unseal().cause)
       and entry.figures == limits.figures_of(flash)
+      and entry.by_limits is none
   }
 
   // An accepted ring adds one reading to its own night. Nothing else changes any night's readings.
@@ -84,8 +90,13 @@ pub fn Logbook.judge(edit self, flash: Flash, verdict: Verdict) -> Bool {
   }
 
   if flash.seed != @seed or @is_finished or @has_judged(flash.id) { return false }
+  @entries.push(entry_for(flash, verdict, none))
+  true
+}
+
+fn entry_for(flash: Flash, verdict: Verdict, by_limits: Limits?) -> Entry {
   findings = flash.unseal()
-  @entries.push(Entry {
+  Entry {
     id: flash.id,
     verdict,
     completeness: flash.completeness,
@@ -93,9 +104,57 @@ pub fn Logbook.judge(edit self, flash: Flash, verdict: Verdict) -> Bool {
     efficiency: findings.efficiency,
     cause: findings.cause,
     figures: limits.figures_of(flash),
-  })
+    by_limits,
+  }
+}
 
+// The flashes that have no verdict.
+pub fn Logbook.rest(self) -> List<FlashId> {
+  claim every id: FlashId { result.has(id) == not @has_judged(id) }
+  claim run.is_in_order(result)
+
+  run.flashes().filter(id => not @has_judged(id))
+}
+
+pub fn Logbook.can_judge_rest(self) -> Bool {
+  claim result
+    == (@entries.size >= 20 and not @is_finished and any id: FlashId { not @has_judged(id) })
+
+  @entries.size >= least_sample and not @is_finished and not @rest().is_empty()
+}
+
+// Accepts each unjudged flash that passes, and rejects the others. This returns false if too few
+// have been judged, or if the run is over.
+pub fn Logbook.judge_rest(edit self, chosen: Limits) -> Bool {
+  claim result == old @can_judge_rest()
+  claim if not result { identical(self, old self) }
+  claim if result {
+    @entries[old @entries.size..].map(it => it.id) == old @rest()
+  }
+
+  claim if result {
+    every id: FlashId { @has_judged(id) }
+  }
+
+  // Each is judged by these limits and its own figures, and is logged with its own findings.
+  claim every entry in @entries[old @entries.size..] {
+    spec seen = flash.observe(@seed, entry.id)
+    entry.by_limits == chosen
+      and (entry.verdict == :accepted) == chosen.passes(limits.figures_of(seen))
+      and entry.figures == limits.figures_of(seen)
+      and (entry.completeness, entry.stray_light) == (seen.completeness, seen.stray_light)
+      and (entry.efficiency, entry.cause) == (seen.unseal().efficiency, seen.unseal().cause)
+  }
+
+  if not @can_judge_rest() { return false }
+  verdicts = @rest().map(id => judged_by(chosen, flash.observe(@seed, id)))
+  @entries.append(verdicts)
   true
+}
+
+fn judged_by(chosen: Limits, flash: Flash) -> Entry {
+  verdict = if chosen.passes(limits.figures_of(flash)) { Verdict.accepted } else { :rejected }
+  entry_for(flash, verdict, chosen)
 }
 
 pub fn Logbook.finish(edit self) {

@@ -1,4 +1,4 @@
-import ./written { accepted, logbook_of, logbook_text, rejected }
+import ./written { accepted, judged_book, logbook_of, logbook_text, rejected }
 
 const first = FlashId { night: 1, number: 1 }
 
@@ -44,4 +44,81 @@ test "a finished run is still finished when it's been saved and read back" {
   var book = logbook_of(accepted(1, [800]))
   book.finish()
   expect json.try_decode<Logbook>(json.encode(book))?.is_finished == true
+}
+
+const strict = Limits { ..limits.starting, tallest_bar: 20 }
+
+test "limits judge nothing before twenty verdicts, or once the run is over" {
+  var finished = judged_book(20, :rejected)
+  finished.finish()
+  var judged = judged_book(20, :rejected)
+  expect judged.judge_rest(strict)
+  for before in [judged_book(19, :rejected), finished, judged] {
+    var book = copy before
+    expect not book.judge_rest(limits.starting) and book == before
+  }
+}
+
+test "limits judge the rest in order, and the result is saved whole" {
+  var book = judged_book(20, :rejected)
+  expect book.judge_rest(strict)
+  expect book.entries[..20] == judged_book(20, :rejected).entries
+  expect book.entries[20].id == FlashId { night: 2, number: 1 }
+  expect book.entries.count(it => it.by_limits == strict) == 180
+  expect book.entries.count(it => it.verdict == :accepted) == 105
+  expect book.estimate(1) is none
+  expect book.estimate(2) == Estimate { efficiency: 833, error: 9 }
+  expect book.estimate(5) == Estimate { efficiency: 658, error: 11 }
+  expect json.try_decode<Logbook>(json.encode(book)) == book
+}
+
+// The ticket's rule, from what's drawn of a flash.
+fn meets(shown: Flash, chosen: Limits) -> Bool {
+  bars = shown.stretches.filter_map(it => it.strength)
+  shown.completeness >= chosen.least_completeness
+    and shown.stray_light <= chosen.most_stray_light
+    and bars.all(bar => 10.0 * bar < F64(chosen.tallest_bar) + 0.5 - 1e-9)
+    and (shown.doubt is none or not chosen.leaves_out_doubtful)
+}
+
+test "limits fill the gaps between scattered verdicts, as if each were judged by hand" {
+  chosen = each(
+    limits.starting,
+    Limits {
+      least_completeness: 0,
+      most_stray_light: 100,
+      tallest_bar: 99,
+      leaves_out_doubtful: false,
+    },
+    Limits {
+      least_completeness: 100,
+      most_stray_light: 0,
+      tallest_bar: 10,
+      leaves_out_doubtful: true,
+    },
+    Limits {
+      least_completeness: 75,
+      most_stray_light: 26,
+      tallest_bar: 16,
+      leaves_out_doubtful: false,
+    },
+  )
+
+  var book = logbook_of(rejected(10, 7) + accepted(3, [800, 700]) + rejected(6, 20))
+  var by_hand = copy book
+  for night in 1..=10 {
+    for number in 1..=20 {
+      shown = flash.observe(7, FlashId { night, number })
+      _ = by_hand.judge(shown, if meets(shown, chosen) { :accepted } else { :rejected })
+    }
+  }
+
+  expect book.judge_rest(chosen)
+  expect book.entries.map(it => Entry { ..it, by_limits: none }) == by_hand.entries
+}
+
+test "a save from before there were limits opens, with its verdict by hand" {
+  text = `{"seed":7,"entries":[{"id":{"night":1,"number":1},"verdict":"rejected","completeness":75,"stray_light":1,"efficiency":585,"cause":"clipped"}],"is_finished":false}`
+  expect json.try_decode<Logbook>(text) is some(book)
+    and book.entries.map(it => it.by_limits) == [none]
 }

@@ -20,6 +20,26 @@ pub fn nights() -> List<Night> {
   List.filled_by(night_count, index => index + 1)
 }
 
+// Every flash of a run, in order of night and then number.
+pub fn flashes() -> List<FlashId> {
+  claim every id: FlashId { result.has(id) }
+  claim is_in_order(result)
+
+  List.filled_by(night_count * flashes_per_night, index => FlashId {
+    night: index / flashes_per_night + 1,
+    number: index % flashes_per_night + 1,
+  })
+}
+
+pub spec fn is_in_order(ids: [FlashId]) -> Bool {
+  every later in 0..ids.size {
+    every earlier in 0..later {
+      ids[earlier].night < ids[later].night
+        or (ids[earlier].night == ids[later].night and ids[earlier].number < ids[later].number)
+    }
+  }
+}
+
 // What really happened to the mirrors. They dull a little each night, a dust storm coats them once,
 // and the crew washes them a few nights later.
 pub data Mirrors { at_start: Permille, storm: Night, dust: Int, wash: Night }

@@ -47,9 +47,7 @@ pub fn logbook_of(lines: [Line]) -> Logbook {
 // The run's first flashes with their real readings, in order of night and number.
 pub fn judged_book(count: Size, verdict: Verdict) -> Logbook {
   var book = Logbook(seed)
-  for index in 0..count {
-    _ = book.judge(flash.observe(seed, FlashId { night: index / 20 + 1, number: index % 20 + 1 }), verdict)
-  }
+  for id in run.flashes()[..count] { _ = book.judge(flash.observe(seed, id), verdict) }
 
   book
 }
