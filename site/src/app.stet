@@ -20,8 +20,9 @@ import ./views/viewer { Viewer }
 
 // Nothing on the page can get at a flash's findings except by giving a verdict on it at the desk.
 // A verdict in a spare logbook would do as well, so that's ruled out too.
-claim never uses flash.Flash.unseal except [logbook.Logbook.judge]
+claim never uses flash.Flash.unseal except [logbook.Logbook.judge, logbook.Logbook.judge_rest]
 claim never uses logbook.Logbook.judge except [desk.judge]
+claim never uses logbook.Logbook.judge_rest except [desk.judge_rest]
 
 // Nor can it work them out again, by any chain of calls. package.stet has the rest of the seal.
 claim never uses sky.cause_of except [flash.observe, flash.example_of]
@@ -33,7 +34,8 @@ claim never uses run.mirrors except [flash.observe, truth.revealed]
 claim never uses logbook.Logbook.finish except [desk.finish]
 claim never uses logbook.Logbook.new except [desk.new_run]
 
-// A run is never ended early or erased without a yes.
+// A run is never ended early, judged by limits or erased without a yes.
+claim before desk.judge_rest(_, _) { dialog.confirm returned true }
 claim before desk.finish(_) { dialog.confirm returned true }
 claim before desk.start_over(_) { dialog.confirm returned true }
 

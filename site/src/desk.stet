@@ -2,7 +2,7 @@
 import page
 import storage
 import ./flash
-import ./limits { Limit }
+import ./limits { Limit, Limits }
 import ./logbook { Logbook, Verdict }
 import ./plot
 import ./queue
@@ -82,6 +82,13 @@ fn move_old_save() -> page.StorageArea {
 pub fn judge(verdict: Verdict) {
   judged = @shown else return
   if @saved.change(it => it.judge(judged, verdict)) { @just_judged = judged.id }
+}
+
+// It's one change to the newest save, so another tab's verdicts stand and none of these is saved
+// without the others.
+pub fn judge_rest(run_seed: Seed, chosen: Limits) {
+  @saved.change(it => if it.seed == run_seed { _ = it.judge_rest(chosen) })
+  @just_judged = none
 }
 
 // Returns false if what was typed is refused.

@@ -38,6 +38,12 @@ pub fn set_limit(tab: BrowserTab, label: Str, typed: Str) {
   tab.press("enter")
 }
 
+// Sets the tallest bar, and opens the question about judging the rest.
+pub fn ask_rest(tab: BrowserTab, tallest_bar: Str) {
+  set_limit(tab, "Tallest bar", tallest_bar)
+  tab.click("Judge the rest by these limits")
+}
+
 pub fn text_of(tab: BrowserTab, selector: Str) -> Text { tab.texts(css(selector)).join(" | ") }
 
 pub fn heading(tab: BrowserTab) -> Text { text_of(tab, ".camera h2") }

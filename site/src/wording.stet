@@ -1,5 +1,6 @@
 // Puts figures and findings into words.
 import ./estimate { Estimate }
+import ./limits { Limits }
 import ./logbook { Effect, Entry, Verdict }
 import ./run { FlashId }
 import ./sky { Cause }
@@ -20,6 +21,12 @@ pub fn change(tenths: Int) -> Text {
 }
 
 pub fn flash_name(id: FlashId) -> Text { "Night {id.night}, flash {id.number}" }
+
+pub fn each_limit(chosen: Limits) -> Text {
+  "least completeness {chosen.least_completeness}%, most stray light {chosen.most_stray_light}%, "
+    + "tallest bar {times(chosen.tallest_bar)} and rings with a question mark "
+    + if chosen.leaves_out_doubtful { "left out" } else { "let in" }
+}
 
 pub table verdict(given: Verdict) -> Str {
   :accepted => "Accepted"

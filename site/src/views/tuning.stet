@@ -3,6 +3,7 @@ import ../desk
 import ../limits { Limit, Limits }
 import ../wording
 import ./disputes { Disputes }
+import ./rest { JudgeRest }
 import ./tryout { Tryout }
 
 // The box that a limit is typed in.
@@ -41,6 +42,7 @@ pub view Tuning() {
     <section class="controls" aria-label="Your limits">
       <h2>"Your limits"</h2>
       <Boxes/>
+      <JudgeRest/>
     </section>
     <Tryout/>
     <Disputes/>
