@@ -1,4 +1,5 @@
 // Sums up a run that's over, and compares it with what really happened.
+import ./limits { Limits }
 import ./logbook { Logbook }
 import ./plot { Column }
 import ./ring { Permille }
@@ -6,15 +7,20 @@ import ./run { Night }
 
 pub data Tally { judged: Int, good_calls: Int, bad_accepted: Int, good_rejected: Int }
 
-pub fn tally(book: Logbook) -> Tally {
-  mistakes = book.entries.filter(entry => not entry.is_good_call())
+// Counts the verdicts that limits gave, or else those that were given by hand.
+pub fn tally(book: Logbook, is_by_limits: Bool) -> Tally {
+  entries = book.entries.filter(entry => (entry.by_limits is not none) == is_by_limits)
+  mistakes = entries.filter(entry => not entry.is_good_call())
   Tally {
-    judged: book.entries.size,
-    good_calls: book.entries.size - mistakes.size,
+    judged: entries.size,
+    good_calls: entries.size - mistakes.size,
     bad_accepted: mistakes.count(entry => entry.verdict == :accepted),
     good_rejected: mistakes.count(entry => entry.verdict == :rejected),
   }
 }
+
+// The limits that judged the rest, if any did. That ends the run, so they gave its last verdict.
+pub fn limits_used(book: Logbook) -> Limits? { (try book.entries.last()).by_limits }
 
 // A night that has an estimate, in a run whose truth is known.
 pub data Measured { night: Night, efficiency: Permille, truth: Permille }

@@ -16,3 +16,10 @@ p { margin: 0; }
 .scores div { padding: 0.5rem 0.8rem; border-radius: 0.6rem; background: var(--muted); }
 .scores dt { color: var(--muted-foreground); font-size: 0.8rem; font-weight: 400; }
 .scores dd { margin: 0; font-size: 1.25rem; font-weight: 600; }
+
+.judge { display: grid; gap: 0.35rem; }
+.judge h3 { color: var(--foreground); font-weight: 600; }
+.judge p { color: var(--muted-foreground); font-size: 0.85rem; }
+.judge .scores { grid-template-columns: repeat(3, auto); }
+.judge .scores div { display: grid; align-content: space-between; }
+.judge dd { white-space: nowrap; }

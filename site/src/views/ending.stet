@@ -78,12 +78,29 @@ fn compare(mirrors: run.Mirrors, nights: [Measured], night: Night) -> Text {
 }
 
 view Scores(nights: [Measured]) {
-  tally = report.tally(desk.book)
+  used = report.limits_used(desk.book)
 
   <dl class="scores">
     <div><dt>"Average miss"</dt><dd>{wording.miss(report.average_miss(nights))}</dd></div>
-    <div><dt>"Good calls"</dt><dd>"{tally.good_calls} of {tally.judged}"</dd></div>
-    <div><dt>"Bad rings accepted"</dt><dd>"{tally.bad_accepted}"</dd></div>
-    <div><dt>"Good rings rejected"</dt><dd>"{tally.good_rejected}"</dd></div>
+    if used is none { <Calls is_by_limits={false}/> }
   </dl>
+  if used is some(chosen) {
+    <div class="judge by-hand">
+      <h3>"By hand"</h3>
+      <dl class="scores"><Calls is_by_limits={false}/></dl>
+    </div>
+    <div class="judge by-limits">
+      <h3>"By limits"</h3>
+      <dl class="scores"><Calls is_by_limits={true}/></dl>
+      <p>"They were {wording.each_limit(chosen)}."</p>
+    </div>
+  }
+}
+
+view Calls(is_by_limits: Bool) {
+  tally = report.tally(desk.book, is_by_limits)
+
+  <div><dt>"Good calls"</dt><dd>"{tally.good_calls} of {tally.judged}"</dd></div>
+  <div><dt>"Bad rings accepted"</dt><dd>"{tally.bad_accepted}"</dd></div>
+  <div><dt>"Good rings rejected"</dt><dd>"{tally.good_rejected}"</dd></div>
 }

@@ -1,7 +1,9 @@
 // In the run that these open, the mirrors start at 83.7% and lose half a point a night. A storm
 // takes 15.2 points more on nights 5 to 7.
 import test_tabs { BrowserTab, css, open_tab }
-import ../visits { heading, open_with, text_of, work_through }
+import ../visits {
+  ask_rest, heading, open_limits, open_rejected, open_with, set_limit, text_of, work_through,
+}
 import ../written { accepted, rejected }
 
 with test_tabs
@@ -39,6 +41,20 @@ test "the results count each kind of mistake" {
   finish(tab)
   expect text_of(tab, ".scores dd") == "No estimates | 3 of 6 | 1 | 2"
   expect tab.is_visible("No night had enough accepted rings for an estimate.")
+}
+
+test "the results score hand and limits apart, and keep the limits that judged" {
+  tab = open_limits(open_rejected(20))
+  ask_rest(tab, "2.0")
+  tab.click("Judge the rest")
+  before = (tab.stored(:unsent, "logbook"), text_of(tab, ".ending"))
+  set_limit(tab, "Tallest bar", "5.0")
+  tab.reload()
+  expect (tab.stored(:unsent, "logbook"), text_of(tab, ".ending")) == before
+  expect text_of(tab, ".by-hand dd") == "8 of 20 | 0 | 12"
+  expect text_of(tab, ".by-limits dd") == "177 of 180 | 0 | 3"
+  expect text_of(tab, ".by-limits p")
+    == "They were least completeness 90%, most stray light 5%, tallest bar 2.0× and rings with a question mark left out."
 }
 
 test "declining to finish changes nothing" {

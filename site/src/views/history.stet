@@ -17,6 +17,7 @@ data Row {
   night: Night,
   number: FlashNumber,
   verdict: Text,
+  judged: Text,
   completeness: Int,
   stray_light: Int,
   efficiency: Int,
@@ -35,6 +36,7 @@ fn row_of(order: Int, entry: Entry) -> Row {
     night: entry.id.night,
     number: entry.id.number,
     verdict: wording.verdict(entry.verdict),
+    judged: if entry.by_limits is none { "By hand" } else { "By limits" },
     completeness: entry.completeness,
     stray_light: entry.stray_light,
     efficiency: entry.efficiency,
@@ -52,6 +54,7 @@ pub view History() {
     data_table.column("name", "Flash"),
     data_table.column("order", "Order"),
     data_table.column("verdict", "Verdict", filter: true),
+    data_table.column("judged", "Judged", filter: true),
     data_table.column("completeness", "Completeness"),
     data_table.column("stray_light", "Stray light"),
     data_table.column("efficiency", "Reading"),
@@ -63,6 +66,7 @@ pub view History() {
   <div class="history">
     <div class="row">
       <data_table.Filter table={@table} field="verdict"/>
+      <data_table.Filter table={@table} field="judged"/>
       <data_table.Filter table={@table} field="cause"/>
       <data_table.Filter table={@table} field="call"/>
     </div>
@@ -90,6 +94,7 @@ pub view History() {
 pub view Review(id: FlashId, on.close) {
   effect = desk.book.effect_of(id) else return
   judged = flash.observe(desk.book.seed, id)
+  judge = if effect.entry.by_limits is none { "you" } else { "your limits" }
 
   <dialog.Dialog class="review" aria-label={wording.flash_name(id)} on.close={on.close()}>
     <header>
@@ -100,7 +105,7 @@ pub view Review(id: FlashId, on.close) {
       <div class="review-picture"><Picture flash={judged}/></div>
       <div class="stack">
         <Measures flash={judged}/>
-        <h3>"Its effect, as things stood when you judged it"</h3>
+        <h3>"Its effect, as things stood when {judge} judged it"</h3>
         <div><Outcome effect={effect}/></div>
       </div>
     </div>
