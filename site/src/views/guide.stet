@@ -1,6 +1,7 @@
 // An example of each kind of flash, and how the measurement works.
 import ../estimate
 import ../flash
+import ../logbook
 import ../sky { Cause }
 import ../wording
 import ./picture { Picture }
@@ -58,6 +59,15 @@ view Background() {
         "A night gets an estimate at {estimate.fewest_rings} accepted rings, and is settled when its "
         "error is {wording.points(estimate.settled_error)} points or less. Something happened to "
         "the mirrors during these nights. Settle them all, and finish the run to see what it was."
+      </p>
+    </section>
+    <section>
+      <h3>"Must I judge them all?"</h3>
+      <p>
+        "No. Observers judge a sample by eye, and tune limits on it. The Limits tab tries yours on the "
+        "flashes that you've judged, and changes no verdict. One limit is on the tallest bar, the "
+        "brightest solid bar against the usual, which gives away a shower on the ring. After "
+        "{logbook.least_sample} verdicts your limits can judge the rest, which is final and ends the run."
       </p>
     </section>
   </div>

@@ -7,3 +7,8 @@ test "the guide opens first, and says to accept only the whole ring" with test_t
   expect tab.texts(css(".examples h3"))[0] == "Whole ring"
   expect text_of(tab, ".examples .badge") == "Accept | Reject | Reject | Reject | Reject | Reject"
 }
+
+test "the guide explains the limits" with test_tabs {
+  expect open_with([])
+    .has_text(css(".background"), "After 20 verdicts your limits can judge the rest")
+}
