@@ -1,6 +1,6 @@
 import test_tabs { css, role, wait }
 import ./written { steady_nights }
-import ./visits { heading, open_with }
+import ./visits { ask_rest, heading, open_limits, open_rejected, open_with, set_limit }
 
 with test_tabs
 
@@ -29,6 +29,29 @@ test "nothing spills sideways, from a phone to a laptop" {
   expect not tab.overflows_horizontally(fits)
 }
 
+test "the limits, their trial and their results fit, from a phone to a laptop" {
+  set_time_limit(120s)
+  tab = open_limits(open_rejected(20))
+  tab.resize(each(360, 768, 1000, 1280), 800)
+  fits = css("html, .panel, .controls, .trial, .rest button")
+  expect not tab.overflows_horizontally(fits)
+  ask_rest(tab, "2.0")
+  tab.click("Judge the rest")
+  wait(1s)
+  expect not tab.overflows_horizontally(fits)
+  expect 0.0 <= tab.bounding_box(css("#ending")).y < 800.0
+}
+
+test "a refusal doesn't move the button that judges the rest" {
+  set_time_limit(120s)
+  tab = open_limits(open_rejected(20))
+  tab.resize(each(360, 1280), 800)
+  height = tab.bounding_box(css(".controls")).height
+  set_limit(tab, "Least completeness", "101")
+  expect tab.has_text(css(".refusal"), "stays at 90")
+  expect tab.bounding_box(css(".controls")).height == height
+}
+
 test "no heading, paragraph or button lies over another, in any dialog" {
   set_time_limit(120s)
   tab = open_with(steady_nights())
@@ -37,6 +60,8 @@ test "no heading, paragraph or button lies over another, in any dialog" {
     ["Finish the run"],
     ["Finish the run", "Finish", "Start a new run"],
     ["Logbook", "Night 10, flash 3"],
+    ["Limits", "Night 1, flash 1"],
+    ["Limits", "Judge the rest by these limits"],
   ) {
     tab.click(step)
   }
@@ -66,7 +91,12 @@ test "Next stays where it is when the effect is unsealed" {
 
 test "on every screen, Tab reaches each tooltip that a mouse can" {
   tab = open_with(steady_nights())
-  for step in each(["Field guide"], ["Accept", "Logbook"], ["Finish the run", "Finish"]) {
+  for step in each(
+    ["Field guide"],
+    ["Accept", "Logbook"],
+    ["Limits"],
+    ["Finish the run", "Finish"],
+  ) {
     tab.click(step)
   }
 
@@ -81,5 +111,7 @@ test "on every screen, Tab reaches each tooltip that a mouse can" {
 
 test "the page survives someone who presses things at random" {
   set_time_limit(120s)
-  open_with(steady_nights()).run_random_steps(80)
+  tab = open_with(steady_nights())
+  tab.click(each("Field guide", "Limits"))
+  tab.run_random_steps(80)
 }

@@ -92,7 +92,9 @@ pub fn judge_rest(run_seed: Seed, chosen: Limits) {
 }
 
 // Returns false if what was typed is refused.
-pub fn set_limit(limit: Limit, typed: Str) -> Bool { @saved_limits.change(it => it.set(limit, typed)) }
+pub fn set_limit(limit: Limit, typed: Str) -> Bool {
+  @saved_limits.change(it => it.set(limit, typed))
+}
 
 pub fn leave_out_doubtful(is_left_out: Bool) {
   @saved_limits.change(it => it.leaves_out_doubtful = is_left_out)
@@ -100,7 +102,9 @@ pub fn leave_out_doubtful(is_left_out: Bool) {
 
 pub fn save_again() {
   @saved.change(_ => {})
-  if @are_limits_unsaved { @saved_limits.change(_ => {}) }
+  if @are_limits_unsaved {
+    @saved_limits.change(_ => {})
+  }
 }
 
 pub fn show_next() { @just_judged = none }

@@ -1,6 +1,5 @@
 import ./estimate { Estimate }
 import ./limits { starting }
-import ./run { FlashId }
 import ./written { judged_book, logbook_of, rejected }
 
 fn tried_on(book: Logbook, tried: Limits) -> Trial { of(sample(book), tried, none) }

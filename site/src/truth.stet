@@ -14,7 +14,12 @@ pub fn revealed(book: Logbook) -> Mirrors? {
 }
 
 // Once the truth is out, no verdict can be given in the light of it, by hand or by limits.
-pub fn ends_the_judging(edit book: Logbook, flash: Flash, verdict: Verdict, chosen: Limits) -> Bool {
+pub fn ends_the_judging(
+  edit book: Logbook,
+  flash: Flash,
+  verdict: Verdict,
+  chosen: Limits,
+) -> Bool {
   claim result
 
   if revealed(book) is none { return true }

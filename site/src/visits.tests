@@ -10,7 +10,9 @@ import ./written { Line, judged_book, logbook_text }
 pub fn open_with(lines: [Line]) -> BrowserTab { open_saved(logbook_text(lines)) }
 
 // As if the first flashes had been rejected one by one.
-pub fn open_rejected(count: Size) -> BrowserTab { open_saved(json.encode(judged_book(count, :rejected))) }
+pub fn open_rejected(count: Size) -> BrowserTab {
+  open_saved(json.encode(judged_book(count, :rejected)))
+}
 
 fn open_saved(text: Str) -> BrowserTab {
   // A test can't reach :unsent until the page has been there.

@@ -44,3 +44,10 @@ test "a listed flash opens as it does in the logbook" {
   expect opened[0] == opened[1] and opened[1].contains("Tallest bar 2.4×")
   expect tab.is_focused(role(:button, "Night 1, flash 16"))
 }
+
+test "a list that shrinks while it's on a later page still shows its flashes" {
+  tab = open_limits(open_rejected(60))
+  tab.click("Next page")
+  set_limit(tab, "Tallest bar", "1.4")
+  expect text_of(tab, ".counts dd").starts_with("{tab.count(css(".disputes .link"))} of 60")
+}

@@ -20,6 +20,6 @@ p { margin: 0; }
 .judge { display: grid; gap: 0.35rem; }
 .judge h3 { color: var(--foreground); font-weight: 600; }
 .judge p { color: var(--muted-foreground); font-size: 0.85rem; }
-.judge .scores { grid-template-columns: repeat(3, auto); }
-.judge .scores div { display: grid; align-content: space-between; }
-.judge dd { white-space: nowrap; }
+.judge .scores { grid-template-columns: 1.25fr 1fr 1fr; }
+.judge .scores div { display: grid; align-content: space-between; padding-inline: 0.6rem; }
+.judge .scores dd { font-size: 1.1rem; white-space: nowrap; }

@@ -92,7 +92,7 @@ view Scores(nights: [Measured]) {
     <div class="judge by-limits">
       <h3>"By limits"</h3>
       <dl class="scores"><Calls is_by_limits={true}/></dl>
-      <p>"They were {wording.each_limit(chosen)}."</p>
+      <p>"The limits were {wording.each_limit(chosen)}."</p>
     </div>
   }
 }

@@ -54,7 +54,7 @@ test "the results score hand and limits apart, and keep the limits that judged" 
   expect text_of(tab, ".by-hand dd") == "8 of 20 | 0 | 12"
   expect text_of(tab, ".by-limits dd") == "177 of 180 | 0 | 3"
   expect text_of(tab, ".by-limits p")
-    == "They were least completeness 90%, most stray light 5%, tallest bar 2.0× and rings with a question mark left out."
+    == "The limits were least completeness 90%, most stray light 5%, tallest bar 2.0× and rings with a question mark left out."
 }
 
 test "declining to finish changes nothing" {

@@ -132,3 +132,18 @@ test "the keyboard alone sets the limits and judges the rest" {
   tab.press_in("Judge the rest", "enter")
   expect tab.is_focused(css("#ending"))
 }
+
+test "an Enter too many doesn't answer the question with a yes" {
+  tab = open_limits(open_rejected(20))
+  tab.press_in(button, "enter")
+  expect tab.count(css("dialog")) == 1
+  tab.press("enter")
+  expect saved_counts(tab) == (20, 0, 0)
+}
+
+test "a limit that's typed and not yet entered is the one in the question" {
+  tab = open_limits(open_rejected(20))
+  tab.type(role(:field, "Tallest bar"), "2.2")
+  tab.click(button)
+  expect tab.has_text(css("dialog"), "tallest bar 2.2×")
+}

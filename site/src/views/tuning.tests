@@ -28,10 +28,13 @@ test "the limits outlast a reload and a new run, and other tabs follow them" {
 test "a value that a limit can't have is refused, and the last good one stands" {
   tab = open_limits(open_with([]))
   set_limit(tab, "Most stray light", "2")
-  set_limit(tab, "Most stray light", each("101", "2.5", "", "-1"))
-  expect text_of(tab, ".refusal")
-    == "Most stray light has to be a whole number from 0 to 100, so it stays at 2."
-  expect shown_limits(tab) == ("90 2 3.0", true)
+  for typed in each(["101"], ["2.5"], [""], ["-1"], ["101", "101", "2.5", ""]) {
+    set_limit(tab, "Most stray light", typed)
+    expect text_of(tab, ".refusal")
+      == "Most stray light has to be a whole number from 0 to 100, so it stays at 2."
+    expect shown_limits(tab) == ("90 2 3.0", true)
+  }
+
   tab.reload()
   expect shown_limits(open_limits(tab)) == ("90 2 3.0", true)
 }
