@@ -191,6 +191,10 @@ fn usual_efficiency(sectors: [List<Sample>]) -> Permille? {
 
 fn shade_pixels(image: Image, hits: [Hit], fitted: Circle, usual_light: F64) -> List<Pixel> {
   claim every pixel in result {
+    (pixel.look == :dead) == (image.get(pixel.cell) == some(:dead))
+  }
+
+  claim every pixel in result {
     if pixel.look is :noise(shade) {
       image.get(pixel.cell) is some(:light(light)) and shade == shade_of(light, noise_scale)
     }

@@ -54,6 +54,14 @@ pub fn Limits.passes(self, figures: Figures) -> Bool {
     and not (@leaves_out_doubtful and figures.has_doubt)
 }
 
+// Someone who tightens a limit to keep out a bad ring never lets another in by it.
+pub proof fn tightening_lets_nothing_in(loose: Limits, tight: Limits, figures: Figures) {
+  require tight.least_completeness >= loose.least_completeness
+  require tight.most_stray_light <= loose.most_stray_light, tight.tallest_bar <= loose.tallest_bar
+  require tight.leaves_out_doubtful or not loose.leaves_out_doubtful
+  claim if tight.passes(figures) { loose.passes(figures) }
+}
+
 // The three limits that are typed.
 pub type Limit = completeness | stray_light | tallest_bar
 

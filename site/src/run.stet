@@ -25,10 +25,16 @@ pub fn flashes() -> List<FlashId> {
   claim every id: FlashId { result.has(id) }
   claim is_in_order(result)
 
-  List.filled_by(night_count * flashes_per_night, index => FlashId {
+  ids = List.filled_by(night_count * flashes_per_night, index => FlashId {
     night: index / flashes_per_night + 1,
     number: index % flashes_per_night + 1,
   })
+
+  prove every id: FlashId {
+    ids[(id.night - 1) * flashes_per_night + id.number - 1] == id
+  }
+
+  ids
 }
 
 pub spec fn is_in_order(ids: [FlashId]) -> Bool {

@@ -87,3 +87,12 @@ fn column(judged: [Judged], tried: Limits, mirrors: Mirrors?, night: Night) -> C
     mirrors,
   )
 }
+
+// The trial is a fair preview: it never disputes a verdict that the same limits have just given.
+pub fn agrees_with_its_limits(edit book: Logbook, chosen: Limits) -> Bool {
+  claim result
+
+  by_hand = book.entries.size
+  _ = book.judge_rest(chosen)
+  of(sample(book)[by_hand..], chosen, none).disputed.is_empty()
+}

@@ -50,6 +50,12 @@ pub view Tuning() {
 }
 
 view Boxes() {
+  // Trying limits can't give a verdict, or end or replace the run.
+  claim never uses desk.judge
+  claim never uses desk.judge_rest
+  claim never uses desk.finish
+  claim never uses desk.start_over
+
   var refused: Limit? = none
 
   fn set(limit: Limit, typed: Str) {
