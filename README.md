@@ -76,6 +76,8 @@ panic. What the page draws from that code, and what the browser saves, is only t
 - Proved of the light around the ring: a sector's brightness is given only if it's lit, and working
   pixels were due most of its light. Scaling that to a bar is only tested. A lit sector with no
   brightness is drawn as a dashed bar, so that dead pixels don't pass for a shower or a break.
+- Proved of the tallest bar: it's the greatest of those brightnesses against the usual one, to the
+  nearest tenth. Finding the usual one, and that the figure matches the drawn bars, is only tested.
 - Only tested: the geometry (the six directions, which pixels touch a circle, their sectors and the
   light that they're due), which pixels glow beside a dead one, that dead pixels hardly move the fit,
   and the surveys in this file.
@@ -122,10 +124,31 @@ panic. What the page draws from that code, and what the browser saves, is only t
   certain than its night. A tie goes to the earliest night. The queue is empty exactly when all are
   judged or the run is finished.
 
-It's also proved that the desk's `finish` and `start_over` are called only after a yes, and that a new
-run is never the field guide's. That nothing else in desk.stet replaces a run, making up flashes, the
-accuracy of the fit, the chart's axis and the figures in the results are only tested. Over 600
-flashes, whole rings read within half a point of the truth on average.
+**The trial uses only judged flashes, and trying limits changes nothing else.**
+- Proved: a flash fails exactly when it goes past a limit, and tightening one never lets a flash in.
+  A typed value is taken exactly when the table above allows it, and changes only its own limit.
+- Proved: the trial is given the logbook's flashes and no others. Its counts, its disagreements and
+  each night's estimate and dots follow from those that pass. It has the real efficiency only if the
+  desk hands that over, and that the desk waits for the run's end is only tested.
+- Proved: a night with fewer than three passing rings has no estimate and no dots in the trial.
+- Proved: a verdict is logged with the figures that its flash shows, and the trial goes by those. An
+  old save has none, so its flashes are made again, which takes about a third of a second for 200.
+- Checked by the compiler: the limits' boxes can't judge a flash, or end or replace the run. That the
+  save, the main chart and the queue stay just as they were is also tested.
+
+**Limits judge just the flashes that are left, and accept exactly those that pass.**
+- Proved: they judge exactly when there are 20 verdicts and the run isn't over, and otherwise change
+  nothing. They add one verdict for each unjudged flash, in order, and leave the earlier ones alone.
+- Proved: each is accepted exactly when its flash passes, and is logged with those limits. A trial of
+  the same limits disagrees with none of them.
+- Only tested: that the limits are the ones in the question, that the verdicts are saved together,
+  and what happens if another tab acts while the question is open.
+
+It's also proved that the desk's `finish`, `judge_rest` and `start_over` are called only after a yes,
+and that a new run is never the field guide's. That nothing else in desk.stet replaces a run, making
+up flashes, the accuracy of the fit, the chart's axis, the trial's average miss and the figures in the
+results are only tested. Over 600 flashes, whole rings read within half a point of the truth on
+average.
 
 ## Where the brief was silent
 
@@ -136,6 +159,8 @@ flashes, whole rings read within half a point of the truth on average.
   points more complete on average, and 26 at worst. 46 of them meet the advice, where 12 would. The
   question mark takes the check mark from all but 5 of the 46, which would have passed anyway.
 - A dim ring stays a little thinner than a bright one, since cleaning is the same for every flash.
+- Limits that can't be saved still apply until a reload, and their tab says so. Saved limits that
+  can't be read go back to the starting ones.
 - A verdict is final, since changing one after seeing its effect would defeat the seal.
 - Nights with no estimate are all equally uncertain, so the queue finishes one before it starts another.
 - A night's error is the standard error of its mean, taking its rings to scatter by at least three
@@ -156,6 +181,7 @@ It's all in site/src, with each file's tests beside it.
 | run, sky | Make up the mirrors, the dead pixels and the flashes from a seed |
 | camera, cleaning, circle, ring, quality, flash | Take an image to a fitted ring, its figures and its sealed reading |
 | logbook, estimate, queue, truth | Keep the verdicts, estimate each night, choose the next flash and hold back the truth |
+| limits, trial | Say which flashes pass, and try the limits on those that are judged |
 | plot, report, outlines, wording | Work out what's shown |
 | desk | Holds the page's state, and saves it |
 | app, views/ | Draw the page |
