@@ -127,9 +127,9 @@ panic. What the page draws from that code, and what the browser saves, is only t
 **The trial uses only judged flashes, and trying limits changes nothing else.**
 - Proved: a flash fails exactly when it goes past a limit, and tightening one never lets a flash in.
   A typed value is taken exactly when the table above allows it, and changes only its own limit.
-- Proved: the trial is given the logbook's flashes and no others. Its counts, its disagreements and
-  each night's estimate and dots follow from those that pass. It has the real efficiency only if the
-  desk hands that over, and that the desk waits for the run's end is only tested.
+- Proved: the trial's sample is the logbook's flashes and no others. Its counts, its disagreements
+  and each night's estimate and dots follow from that sample and the limits. That the desk hands it
+  that sample, and the real efficiency only once the run is over, is only tested.
 - Proved: a night with fewer than three passing rings has no estimate and no dots in the trial.
 - Proved: a verdict is logged with the figures that its flash shows, and the trial goes by those. An
   old save has none, so its flashes are made again, which takes about a third of a second for 200.
