@@ -22,6 +22,24 @@ It's written in Stet, whose pages are experimental. It has been tried only in Ch
     stet test --scripts # also kills a Chromium to check the save, and needs Python 3.10 or later
     stet release        # writes the site to site/dist
 
+## A ring's photons
+
+The line above a judged flash's picture gives its size and its light:
+
+    Ring radius 1.23° · 869 photons caught, of 1,442 due
+
+- **Caught** is the light that the camera measured along the fitted circle, before cleaning. Stray
+  light off the circle isn't part of it.
+- **Due** is what perfect mirrors would have given along that circle, to the nearest photon, with a
+  half going up. A gap, or a stretch past the camera's edge, was still due its light.
+- A dead pixel is left out of both, so rings of one radius may be due different amounts.
+- Both are whole numbers, with a comma for thousands, and caught may be more than due. Caught divided
+  by due is the ring's reading, give or take rounding.
+- **Until a flash is judged, its line gives only the radius.** The two numbers would give away its
+  reading, and the brief keeps a flash's effect hidden until the verdict.
+- The line is the same under Raw, Cleaned and Fitted, and when the flash is opened from the logbook
+  or the Limits tab, whoever judged it. The numbers aren't saved, so an old save has them too.
+
 ## Limits
 
 Observers judge a sample by eye, tune limits on it, and apply those to the rest. The Limits tab does
