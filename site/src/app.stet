@@ -28,6 +28,7 @@ claim never uses logbook.Logbook.judge_rest except [desk.judge_rest]
 claim never uses sky.cause_of except [flash.observe, flash.example_of]
 claim never uses sky.expose except [flash.observe]
 claim never uses ring.efficiency except [flash.observe]
+claim never uses ring.photons except [flash.observe]
 claim never uses run.mirrors except [flash.observe, truth.revealed]
 
 // It can't finish a spare logbook to see the truth, or begin a run again once it has seen it.

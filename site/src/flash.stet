@@ -3,7 +3,7 @@ import ./camera { Cell, Image }
 import ./circle { Circle }
 import ./cleaning { Hit }
 import ./quality { Percent, Sector }
-import ./ring { Permille, Sample }
+import ./ring { Permille, Photons, Sample }
 import ./run { FlashId, Seed }
 import ./sky { Cause }
 
@@ -27,8 +27,9 @@ pub data Pixel { cell: Cell, look: Look }
 // has none if it's unlit, or if dead pixels leave too little of it to tell.
 pub data Stretch { sector: Sector, strength: F64? }
 
-// What the student isn't told until they've given their verdict.
-pub data Findings { efficiency: Permille, cause: Cause }
+// What the student isn't told until they've given their verdict. The photons are here because
+// dividing one by the other gives the efficiency.
+pub data Findings { efficiency: Permille, photons: Photons, cause: Cause }
 
 pub type Flash {
   pub readonly seed: Seed,
@@ -82,6 +83,7 @@ fn analyze(seed: Seed, id: FlashId, cause: Cause, image: Image) -> Flash? {
     circle.fit(kept) is some(found)
       and identical(found, flash.circle)
       and ring.efficiency(along) == flash.findings.efficiency
+      and ring.photons(along) == flash.findings.photons
       and flash.stray_light
         == quality.stray_light(flash.circle, kept, along, flash.findings.efficiency)
       and flash.doubt == quality.doubt(quality.by_sector(along))
@@ -121,7 +123,7 @@ fn analyze(seed: Seed, id: FlashId, cause: Cause, image: Image) -> Flash? {
     doubt: quality.doubt(sectors),
     stray_light: quality.stray_light(fitted, hits, samples, efficiency),
     tallest_bar: quality.tallest_bar(sectors, usual),
-    findings: Findings { efficiency, cause },
+    findings: Findings { efficiency, photons: ring.photons(samples), cause },
   }
 }
 

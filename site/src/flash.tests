@@ -75,6 +75,35 @@ test "the tallest bar is the tallest that's drawn, to the nearest tenth" {
   }
 }
 
+test "caught over due is the reading, give or take rounding" {
+  flashes = survey()
+  expect flashes.any(it => it.findings.photons.caught > it.findings.photons.due)
+  for flash in flashes {
+    caught = 1000.0 * F64(flash.findings.photons.caught)
+    due = F64(flash.findings.photons.due)
+    expect caught / (due + 0.5) - 1.0 < F64(flash.findings.efficiency) <= caught / (due - 0.5)
+  }
+}
+
+test "a wider ring is due more photons, at thirty for each pixel's length" {
+  radius = each(6.0, 6.7, 7.6)
+  found = analyzed(ring_image(Circle { ..middle_ring, radius }, 0.8)).findings.photons
+  expect (F64(found.due) / (math.tau * radius) - 30.0).abs() < 0.5
+}
+
+test "a gap was still due its photons, dead pixels weren't, and a shower off the ring isn't caught" {
+  image = ring_image(middle_ring, 0.8)
+  whole = analyzed(image).findings.photons
+  showered = analyzed(with_reading(image, :light(20), it => it.length() < 1.5))
+  expect showered.stray_light > 5 and showered.findings.photons == whole
+
+  // A third of the ring is to the right of this.
+  broken = analyzed(with_reading(image, :light(0), it => it.x > 3.4)).findings.photons
+  hidden = analyzed(with_dead(image, it => it.x > 3.4)).findings.photons
+  expect (broken.due - whole.due).abs() <= 10 and broken.caught == hidden.caught
+  expect 64 <= 100 * hidden.due / whole.due <= 68 and 64 <= 100 * hidden.caught / whole.caught <= 68
+}
+
 // The flashes of one kind in forty runs, each beside the same light on a camera with no dead
 // pixels.
 fn twins(cause: Cause) -> List<(Flash, Flash)> {

@@ -29,6 +29,10 @@ pub data Sample {
   glows_beside_dead: Bool,
 }
 
+// The light along a ring, in whole photons: what the camera measured, and what perfect mirrors
+// would have given.
+pub data Photons { caught: Int, due: Int }
+
 // The photons that perfect mirrors would put in a pixel right on a ring's line.
 pub fn peak_light() -> F64 { photons_per_length * camera.row_height / (blur * tau.sqrt()) }
 
@@ -102,6 +106,21 @@ pub fn efficiency(samples: [Sample]) -> Permille? {
   expected = samples.sum(expected_if_working)
   if expected == 0 { return none }
   (samples.sum(light_if_working) * 1_000_000 / expected).clamp(0, 9999)
+}
+
+// The two amounts that the efficiency compares, so a dead pixel is left out of both here too.
+pub fn photons(samples: [Sample]) -> Photons {
+  // Every working pixel counts, whether or not cleaning kept it.
+  claim result.caught == samples.sum(it => if it.reading is :light(light) { light } else { 0 })
+
+  // A dark pixel was still due its light. The total is rounded once, and a half goes up.
+  spec thousandths = samples.sum(it => if it.reading == :dead { 0 } else { it.expected })
+  claim 1000 * result.due - 500 <= thousandths < 1000 * result.due + 500
+
+  Photons {
+    caught: samples.sum(light_if_working),
+    due: (samples.sum(expected_if_working) + 500) / 1000,
+  }
 }
 
 fn light_if_working(sample: Sample) -> Int {

@@ -32,6 +32,24 @@ test "there's no efficiency without a working pixel" {
   expect efficiency([sample(:dead, 10)]) is none
 }
 
+test "a dark pixel was due its photons, and a dead one wasn't" {
+  expect photons([sample(:light(8), 10), sample(:light(0), 10)]) == Photons { caught: 8, due: 20 }
+  expect photons([sample(:light(8), 10), sample(:dead, 10)]) == Photons { caught: 8, due: 10 }
+  expect photons([]) == Photons { caught: 0, due: 0 }
+}
+
+test "light is caught as it was measured, even if cleaning drops it or it's more than was due" {
+  dropped = [2, -1].map(light => Sample { ..sample(:light(light), 1), is_kept: false })
+  expect photons(dropped + [sample(:light(30), 10)]) == Photons { caught: 31, due: 12 }
+}
+
+test "what's due is rounded once, with a half going up" {
+  for (last, due) in [(1699, 2), (1700, 3)] {
+    samples = [400, 400, last].map(expected => Sample { ..sample(:light(1), 0), expected })
+    expect photons(samples).due == due
+  }
+}
+
 test "perfect mirrors give thirty photons for each pixel's length of ring" {
   total = camera.pixels().sum(cell => ideal_light(middle_ring, cell.center()))
   expect (total / (tau * middle_ring.radius) - 30.0).abs() < 0.3
