@@ -20,9 +20,15 @@ import ./views/viewer { Viewer }
 
 // Nothing on the page can get at a flash's findings except by giving a verdict on it at the desk.
 // A verdict in a spare logbook would do as well, so that's ruled out too.
-claim never uses flash.Flash.unseal except [logbook.Logbook.judge, logbook.Logbook.judge_rest]
+claim never uses flash.Flash.unseal except [
+  logbook.Logbook.judge,
+  logbook.Logbook.judge_rest,
+  logbook.Logbook.photons_of,
+]
+
 claim never uses logbook.Logbook.judge except [desk.judge]
 claim never uses logbook.Logbook.judge_rest except [desk.judge_rest]
+claim never uses logbook.Logbook.photons_of except [desk.photons_of]
 
 // Nor can it work them out again, by any chain of calls. package.stet has the rest of the seal.
 claim never uses sky.cause_of except [flash.observe, flash.example_of]

@@ -1,11 +1,12 @@
 // The page's state: the saved logbook and limits, and which flash is on the screen.
 import page
 import storage
-import ./flash
+import ./flash { Flash }
 import ./limits { Limit, Limits }
 import ./logbook { Logbook, Verdict }
 import ./plot
 import ./queue
+import ./ring { Photons }
 import ./run { FlashId, Seed }
 import ./trial
 import ./truth
@@ -61,6 +62,9 @@ live shown_id = if @effect is some(found) { some(found.entry.id) } else { @waiti
 
 // This is none once the run is over.
 pub live shown = @shown_id.map(id => flash.observe(@seed, id))
+
+// This is none until the flash is judged.
+pub fn photons_of(seen: Flash) -> Photons? { @book.photons_of(seen) }
 
 pub fn new_run() -> Logbook {
   claim result.seed != flash.example_seed

@@ -4,7 +4,7 @@ import ./estimate { Estimate }
 import ./flash { Flash }
 import ./limits { Figures, Limits }
 import ./quality { Percent }
-import ./ring { Permille }
+import ./ring { Permille, Photons }
 import ./run { FlashId, Night, Seed }
 import ./sky { Cause }
 
@@ -106,6 +106,14 @@ fn entry_for(flash: Flash, verdict: Verdict, by_limits: Limits?) -> Entry {
     figures: limits.figures_of(flash),
     by_limits,
   }
+}
+
+// A flash's photons give its reading away, so they're sealed until it has a verdict in this run.
+pub fn Logbook.photons_of(self, flash: Flash) -> Photons? {
+  claim (result is not none) == (flash.seed == @seed and @entries.any(it => it.id == flash.id))
+  claim if result is some(photons) { photons == flash.unseal().photons }
+
+  if flash.seed == @seed and @has_judged(flash.id) { flash.unseal().photons } else { none }
 }
 
 // The flashes that have no verdict.

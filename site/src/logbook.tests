@@ -34,6 +34,17 @@ test "an effect is the one that its verdict had at the time" {
   expect book.effect_of(FlashId { night: 1, number: 6 }) is none
 }
 
+test "only a verdict on that very flash unseals its photons" {
+  var book = Logbook(7)
+  ring = flash.observe(7, first)
+  expect book.photons_of(ring) is none
+  expect book.judge(ring, each(Verdict.accepted, :rejected))
+  expect book.photons_of(ring) == ring.unseal().photons
+  expect book.photons_of(flash.observe(8, first)) is none
+  book.finish()
+  expect book.photons_of(flash.observe(7, FlashId { night: 1, number: 2 })) is none
+}
+
 test "a saved logbook that has a ring twice can't be read" {
   text = logbook_text(accepted(1, [800, 810]))
   expect json.try_decode<Logbook>(text) is not none

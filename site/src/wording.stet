@@ -1,7 +1,10 @@
 // Puts figures and findings into words.
+import ./camera
+import ./circle { Circle }
 import ./estimate { Estimate }
 import ./limits { Limits }
 import ./logbook { Effect, Entry, Verdict }
+import ./ring { Photons }
 import ./run { FlashId }
 import ./sky { Cause }
 
@@ -21,6 +24,13 @@ pub fn change(tenths: Int) -> Text {
 }
 
 pub fn flash_name(id: FlashId) -> Text { "Night {id.night}, flash {id.number}" }
+
+// A flash that hasn't been judged has no photons to show.
+pub fn ring_line(fitted: Circle, photons: Photons?) -> Text {
+  radius = "Ring radius {(fitted.radius * camera.degrees_per_pixel).to_fixed(2)}°"
+  Photons { caught, due } = photons else return radius
+  "{radius} · {caught.with_commas()} photons caught, of {due.with_commas()} due"
+}
 
 pub fn each_limit(chosen: Limits) -> Text {
   "least completeness {chosen.least_completeness}%, most stray light {chosen.most_stray_light}%, "

@@ -1,6 +1,10 @@
 .viewer { display: grid; gap: 0.75rem; align-content: space-between; height: 100%; }
 
-header { display: flex; flex-wrap: wrap; gap: 0.5rem; justify-content: space-between; align-items: start; }
+header { display: flex; flex-wrap: wrap; gap: 0.125rem 0.5rem; justify-content: space-between; align-items: center; }
+
+/* The ring's line has a row of its own, so that nothing moves when a verdict adds its photons. */
+hgroup { display: contents; }
+hgroup p { order: 1; flex-basis: 100%; }
 
 .key li::before {
   content: "";
@@ -17,5 +21,14 @@ header { display: flex; flex-wrap: wrap; gap: 0.5rem; justify-content: space-bet
 /* When the panels are stacked, the picture leaves room on the screen for its figures. */
 @media (width < 62rem) {
   .viewer { gap: 0; }
-  .frame { width: min(100%, 36svh); margin-inline: auto; }
+  .frame { width: min(100%, 36svh - 0.5rem); margin-inline: auto; }
+}
+
+/* On a phone it takes smaller type to fit that row, and on the narrowest it has room to wrap. */
+@media (width < 28rem) {
+  hgroup p { font-size: 0.75rem; }
+}
+
+@media (width < 22.5rem) {
+  hgroup p { min-height: 2lh; }
 }

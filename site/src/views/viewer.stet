@@ -1,5 +1,5 @@
 // The camera's picture, with buttons that show each stage of the analysis.
-import ../camera
+import ../desk
 import ../flash { Flash }
 import ../wording
 import ./picture { Picture, Stage }
@@ -27,7 +27,7 @@ pub view Viewer(flash: Flash) {
     <header>
       <hgroup>
         <h2>{wording.flash_name(flash.id)}</h2>
-        <p>"Ring radius {(flash.circle.radius * camera.degrees_per_pixel).to_fixed(2)}°"</p>
+        <p>{wording.ring_line(flash.circle, desk.photons_of(flash))}</p>
       </hgroup>
       <div class="segmented" role="group" aria-label="Stage of the analysis">
         for choice in Stage.all {
