@@ -14,7 +14,7 @@ pub fn open_rejected(count: Size) -> BrowserTab {
   open_saved(json.encode(judged_book(count, :rejected)))
 }
 
-fn open_saved(text: Str) -> BrowserTab {
+pub fn open_saved(text: Str) -> BrowserTab {
   // A test can't reach :unsent until the page has been there.
   tab = open_tab("/")
   tab.store(:unsent, "logbook", text, is_heard: false)
@@ -44,6 +44,14 @@ pub fn set_limit(tab: BrowserTab, label: Str, typed: Str) {
 pub fn ask_rest(tab: BrowserTab, tallest_bar: Str) {
   set_limit(tab, "Tallest bar", tallest_bar)
   tab.click("Judge the rest by these limits")
+}
+
+// Opens a flash from the table that's showing, and reads the line above its picture.
+pub fn ring_line_of(tab: BrowserTab, flash_name: Str) -> Text {
+  tab.click(role(:button, flash_name))
+  line = text_of(tab, "dialog hgroup p")
+  tab.click("Close")
+  line
 }
 
 pub fn text_of(tab: BrowserTab, selector: Str) -> Text { tab.texts(css(selector)).join(" | ") }

@@ -1,5 +1,7 @@
 import test_tabs { css, role }
-import ../visits { open_limits, open_rejected, open_with, set_limit, text_of, work_through }
+import ../visits {
+  open_limits, open_rejected, open_with, ring_line_of, set_limit, text_of, work_through,
+}
 
 with test_tabs
 
@@ -43,6 +45,12 @@ test "a listed flash opens as it does in the logbook" {
 
   expect opened[0] == opened[1] and opened[1].contains("Tallest bar 2.4×")
   expect tab.is_focused(role(:button, "Night 1, flash 16"))
+}
+
+test "a listed flash opens with its radius and photons" {
+  tab = open_limits(open_rejected(36))
+  expect ring_line_of(tab, "Night 2, flash 9")
+    == "Ring radius 1.11° · 1,097 photons caught, of 1,300 due"
 }
 
 test "a list that shrinks while it's on a later page still shows its flashes" {

@@ -98,7 +98,10 @@ pub view Review(id: FlashId, on.close) {
 
   <dialog.Dialog class="review" aria-label={wording.flash_name(id)} on.close={on.close()}>
     <header>
-      <h2>{wording.flash_name(id)}</h2>
+      <hgroup>
+        <h2>{wording.flash_name(id)}</h2>
+        <p>{wording.ring_line(judged.circle, desk.photons_of(judged))}</p>
+      </hgroup>
       <button on.click={on.close()}>"Close"</button>
     </header>
     <div class="review-body">

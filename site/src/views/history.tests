@@ -1,5 +1,8 @@
-import test_tabs { css, role }
-import ../visits { ask_rest, heading, open_limits, open_with, text_of, work_through }
+import test_tabs { css, role, wait }
+import ../visits {
+  ask_rest, heading, open_limits, open_rejected, open_saved, open_with, ring_line_of, text_of,
+  work_through,
+}
 import ../written { accepted, rejected }
 
 with test_tabs
@@ -55,4 +58,68 @@ test "the logbook shows and filters who judged, and an old save's verdicts are b
   tab.click(css("label, [role^=menuitem], [role=option]", showing: "By hand"))
   expect tab.count(css(".history tbody tr")) == 20
   expect not tab.has_text(css(".history tbody"), "By limits")
+}
+
+const sixth_line = "Ring radius 1.23° · 869 photons caught, of 1,442 due"
+
+test "a flash opens with its radius and photons after a reload" {
+  tab = open_rejected(5)
+  tab.click("Reject")
+  tab.reload()
+  tab.click(role(:tab, "Logbook"))
+  expect ring_line_of(tab, "Night 1, flash 6") == sixth_line
+  expect heading(tab) == "Night 1, flash 7" and not tab.has_text(css(".camera"), "photons")
+}
+
+test "a ring that's cut off was due its light past the edge, and opens with all of its line" {
+  set_time_limit(120s)
+  tab = open_rejected(36)
+  tab.resize(360, 800)
+  tab.click(role(:tab, "Logbook"))
+  tab.click(role(:button, "Night 2, flash 16"))
+  wait(1s)
+  expect text_of(tab, "dialog .reading") == "47.0%"
+  expect text_of(tab, "dialog hgroup p") == "Ring radius 1.04° · 574 photons caught, of 1,220 due"
+  expect not tab.overflows_horizontally(css("html, dialog, dialog hgroup p, dialog button"))
+  line = tab.bounding_box(css("dialog hgroup p"))
+  expect line.x + line.width <= tab.bounding_box("Close").x
+}
+
+test "flashes that the limits accepted and rejected open with their photons" {
+  tab = open_limits(open_rejected(20))
+  ask_rest(tab, "3.0")
+  tab.click("Judge the rest")
+  tab.click(role(:tab, "Logbook"))
+  tab.type("Rows per page", "100")
+  tab.click(css("th button", text: "Flash"))
+  rows = tab.texts(css(".history tbody tr"))
+  expect rows[56].starts_with("Night 3, flash 17 57 Accepted By limits")
+  expect rows[92].starts_with("Night 5, flash 13 93 Rejected By limits")
+  expect ring_line_of(tab, "Night 3, flash 17")
+    == "Ring radius 1.08° · 953 photons caught, of 1,262 due"
+  expect ring_line_of(tab, "Night 5, flash 13")
+    == "Ring radius 0.95° · 430 photons caught, of 1,113 due"
+}
+
+// The version before photons were shown saved this, with the first six flashes rejected.
+const old_save = `{"seed":7,"entries":[`
+  + `{"id":{"night":1,"number":1},"verdict":"rejected","completeness":75,"stray_light":1,"efficiency":585,"cause":"clipped",`
+  + `"figures":{"completeness":75,"stray_light":1,"tallest_bar":14,"has_doubt":false}},`
+  + `{"id":{"night":1,"number":2},"verdict":"rejected","completeness":100,"stray_light":26,"efficiency":810,"cause":"shower_beside",`
+  + `"figures":{"completeness":100,"stray_light":26,"tallest_bar":14,"has_doubt":false}},`
+  + `{"id":{"night":1,"number":3},"verdict":"rejected","completeness":100,"stray_light":3,"efficiency":845,"cause":"whole",`
+  + `"figures":{"completeness":100,"stray_light":3,"tallest_bar":17,"has_doubt":false}},`
+  + `{"id":{"night":1,"number":4},"verdict":"rejected","completeness":100,"stray_light":0,"efficiency":815,"cause":"whole",`
+  + `"figures":{"completeness":100,"stray_light":0,"tallest_bar":17,"has_doubt":false}},`
+  + `{"id":{"night":1,"number":5},"verdict":"rejected","completeness":100,"stray_light":0,"efficiency":756,"cause":"whole",`
+  + `"figures":{"completeness":100,"stray_light":0,"tallest_bar":18,"has_doubt":false}},`
+  + `{"id":{"night":1,"number":6},"verdict":"rejected","completeness":83,"stray_light":0,"efficiency":602,"cause":"arc",`
+  + `"figures":{"completeness":83,"stray_light":0,"tallest_bar":13,"has_doubt":false}}],"is_finished":false}`
+
+test "a run that was saved before there were photons keeps its verdicts, and has them too" {
+  tab = open_saved(old_save)
+  tab.click(role(:tab, "Logbook"))
+  expect tab.texts(css(".history tbody tr")).count(it => it.contains("Rejected By hand")) == 6
+  expect ring_line_of(tab, "Night 1, flash 6") == sixth_line
+  expect tab.stored(:unsent, "logbook") == old_save
 }
