@@ -40,7 +40,9 @@ view Background() {
       <p>
         "A muon that outruns light in the air sheds a cone of blue light, which the mirrors focus "
         "into a ring. The ring's size says how much light there should be. Its reading is the share "
-        "that arrived, and the rest was lost on the way."
+        "that arrived, and the rest was lost on the way. Once you've judged a ring, the line above "
+        "it gives the photons that working pixels caught along its circle, and those that they were "
+        "due from perfect mirrors, so caught divided by due is its reading."
       </p>
     </section>
     <section>

@@ -12,3 +12,8 @@ test "the guide explains the limits" with test_tabs {
   expect open_with([])
     .has_text(css(".background"), "After 20 verdicts your limits can judge the rest")
 }
+
+test "the guide explains a ring's photons" with test_tabs {
+  why = open_with([]).texts(css(".background section"))[0]
+  expect why.starts_with("Why rings?") and why.contains("caught divided by due is its reading")
+}
