@@ -52,6 +52,7 @@ pub fn Flash.unseal(self) -> Findings { @findings }
 // Like a real telescope's trigger, this passes over any exposure that no circle can be fitted to.
 pub fn observe(seed: Seed, id: FlashId) -> Flash {
   claim result.seed == seed and result.id == id
+  claim result.unseal().photons.agree_with(result.unseal().efficiency)
 
   cause = sky.cause_of(seed, id)
   efficiency = F64(run.mirrors(seed).efficiency(id.night)) / 1000.0

@@ -117,6 +117,8 @@ pub fn photons(samples: [Sample]) -> Photons {
   spec thousandths = samples.sum(it => if it.reading == :dead { 0 } else { it.expected })
   claim 1000 * result.due - 500 <= thousandths < 1000 * result.due + 500
 
+  claim if efficiency(samples) is some(reading) { result.agree_with(reading) }
+
   Photons {
     caught: samples.sum(light_if_working),
     due: (samples.sum(expected_if_working) + 500) / 1000,
@@ -131,10 +133,18 @@ fn expected_if_working(sample: Sample) -> Int {
   if sample.is_dead() { 0 } else { sample.expected }
 }
 
-// A ring reads just as it would if its dead pixels didn't exist.
+// Whether a student who divides caught by due gets this reading. Due may be half a photon out, and
+// a reading is rounded down. One at either end of its range also stands for anything past that end.
+pub spec fn Photons.agree_with(self, reading: Permille) -> Bool {
+  (reading == 0 or reading * (2 * @due - 1) <= 2000 * @caught)
+    and (reading == 9999 or 2000 * @caught < (reading + 1) * (2 * @due + 1))
+}
+
+// A ring reads just as it would if its dead pixels didn't exist, and has the same photons.
 pub proof fn dead_pixels_are_missing(samples: [Sample], at: Int) {
   require 0 <= at < samples.size, samples[at].reading == :dead
   claim efficiency(samples) == efficiency(samples.without(at))
+  claim photons(samples) == photons(samples.without(at))
 }
 
 // Dead pixels never make the mirrors look worse. If each working pixel has the same share of its
