@@ -5,7 +5,8 @@ well the mirrors work. This page makes up ten nights of such flashes on a honeyc
 cleans each one and fits a circle to it. You're the student in Namibia who says which to trust.
 
 1. Look at the ring, its completeness, its stray light and the light around it.
-2. **Accept** (A) or **Reject** (R) it. Only then do you see its reading, and what it did to its night.
+2. **Accept** (A) or **Reject** (R) it. Only then do you see its photons, its reading, and what it
+   did to its night.
 3. Go to the **Next flash** (N). Three accepted rings put a night on the chart.
 4. **Finish the run** when the nights are settled, to see what really happened to the mirrors.
    Or tune the **Limits** on the flashes that you've judged, and let them judge the rest.
@@ -104,6 +105,9 @@ panic. What the page draws from that code, and what the browser saves, is only t
 - Checked by the compiler: the page gets at a flash's reading and cause only by a verdict at the
   desk, and at the real efficiencies only through the saved logbook. It can't call the code that
   works them out, or judge or finish a spare logbook. See site/src/app.stet and package.stet.
+- Proved: a logbook gives a flash's photons exactly when that flash has a verdict in it, and they're
+  that flash's own. The compiler checks that the page can ask only through the desk, and can't count
+  them itself. That the desk asks the run's own logbook is only tested.
 - Proved: what a flash shows follows from its image, whatever its cause. So does its reading, so
   that alone doesn't hide it.
 - Proved: a flash has no effect to show until it's in the logbook. Its effect then has its night's
@@ -124,6 +128,14 @@ panic. What the page draws from that code, and what the browser saves, is only t
   sealed again, and a finished run reopens. The page says so until a save works, and the browser asks
   before a reload, though a phone may not. If another tab saves meanwhile, that tab's verdicts stand,
   and this one can never save.
+
+**Caught divided by due is the ring's reading.**
+- Proved: caught is the light in the working pixels along the fitted circle, kept by cleaning or not.
+  Due is the sum of what those pixels were due, to the nearest photon. A ring has the same two
+  numbers as it would without its dead pixels.
+- Proved: for every flash they give its reading, allowing for half a photon in due, and for the
+  reading being rounded down to a tenth of a point. A reading stops at 0% and at 999.9%.
+- Only tested: the geometry, as above, and the line's words and layout.
 
 **A night with too few accepted rings shows no estimate.**
 - Proved: a night has an estimate exactly when it has three or more accepted rings. It's their mean,
