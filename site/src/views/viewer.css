@@ -6,6 +6,9 @@ header { display: flex; flex-wrap: wrap; gap: 0.125rem 0.5rem; justify-content: 
 hgroup { display: contents; }
 hgroup p { order: 1; flex-basis: 100%; }
 
+/* The circle of a ring that's cut off at the top can reach the line, and passes behind its words. */
+hgroup p { position: relative; text-shadow: 2px 0 1px var(--card), -2px 0 1px var(--card), 0 2px 1px var(--card), 0 -2px 1px var(--card); }
+
 .key li::before {
   content: "";
   width: 0.75rem;
