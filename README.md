@@ -73,33 +73,36 @@ the same.
 ## The rules that it keeps
 
 The proofs are about the code that works things out, and about calls that return. None rules out a
-panic. What the page draws from that code, and what the browser saves, is only tested.
+panic. Three things are only tested, for every rule below: that the *desk*, which holds the page's
+state, hands that code the right run and limits; what the page draws; and what the browser saves.
 
 **Dead pixels are missing, and never dark.**
-- Proved of cleaning: it keeps a working pixel exactly when it has a partner, which is the nearest
-  working pixel in one of six directions. One of the two needs six photons, and the other three.
-- Proved of the reading: each pixel along the fitted circle is taken once, and a dead one stays dead.
-  A ring reads just as it would without its dead pixels, and if the rest all have the same share of
-  their light, it reads exactly that share.
+
+These proofs take the fitted circle as given, and its 24 equal parts are the ring's *sectors*. It's
+only tested that dead pixels hardly move the circle of a single ring. With two muons they can move it
+far, and change the reading by tens of points.
+- Proved of cleaning: it looks past dead pixels. A working pixel is kept exactly when it has a
+  partner, the nearest working pixel in one of six directions, such that one of the two has at least
+  six photons and the other at least three.
+- Proved of the reading: each working pixel along the circle counts once, and a dead one counts for
+  nothing. If the working ones all have the same share of their light, the ring reads that share.
 - Proved of the stray light: it's set against the whole ring's light, including what its dead pixels
-  were due. So they don't change the figure for a ring that's evenly lit, given the same circle and
-  the same light off it.
-- Proved of the completeness: along the same circle, a gap would still be a gap whatever the dead
-  pixels had read. An unlit sector is missing, and left out, if it has a dead pixel or one that glows
-  beside a dead one.
-- Proved of the question mark: a ring is *seen to be broken* if it has a gap, or an unlit sector
-  whose working pixels were due most of its light, and don't glow beside a dead one. If such a ring
-  reads 90% or more, it's in doubt unless 90% of all its sectors are lit. No other ring is in doubt.
+  were due. So they don't change the figure for an evenly lit ring, given the same light off it.
+- Proved of the completeness: a gap would still be a gap whatever the dead pixels had read. An unlit
+  sector is missing, and left out, if it has a dead pixel or one that *glows* (has three photons or
+  more) beside a dead one.
+- Proved of the question mark: a ring gets one exactly when it's seen to be broken, its completeness
+  is 90% or more, and under 90% of all its sectors are lit. It's *seen to be broken* if it has a gap,
+  or an unlit sector whose working pixels were due most of its light, and don't glow beside a dead one.
 - Proved: a flash's reading, completeness, question mark and stray light come from its image by just
   those steps.
-- Proved of the light around the ring: a sector's brightness is given only if it's lit, and working
-  pixels were due most of its light. Scaling that to a bar is only tested. A lit sector with no
-  brightness is drawn as a dashed bar, so that dead pixels don't pass for a shower or a break.
-- Proved of the tallest bar: it's the greatest of those brightnesses against the usual one, to the
-  nearest tenth. Finding the usual one, and that the figure matches the drawn bars, is only tested.
+- Proved of the bars: a sector has a brightness only if it's lit, and working pixels were due most of
+  its light. The tallest bar is the greatest of those against the usual one, to the nearest tenth.
+- Only tested: finding the usual brightness, and drawing the bars. A lit sector with no brightness is
+  drawn in dashes, so that dead pixels don't pass for a shower or a break. A drawn bar stops growing
+  at 2.8×, though the figure goes on.
 - Only tested: the geometry (the six directions, which pixels touch a circle, their sectors and the
-  light that they're due), which pixels glow beside a dead one, that dead pixels hardly move the fit,
-  and the surveys in this file.
+  light that they're due), which pixels glow beside a dead one, and the surveys in this file.
 
 **A flash's effect is hidden until it's judged.**
 - Checked by the compiler: the page gets at a flash's reading and cause only by a verdict at the
@@ -107,20 +110,20 @@ panic. What the page draws from that code, and what the browser saves, is only t
   works them out, or judge or finish a spare logbook. See site/src/app.stet and package.stet.
 - Proved: a logbook gives a flash's photons exactly when that flash has a verdict in it, and they're
   that flash's own. The compiler checks that the page can ask only through the desk, and can't count
-  them itself. That the desk asks the run's own logbook is only tested.
-- Proved: what a flash shows follows from its image, whatever its cause. So does its reading, so
-  that alone doesn't hide it.
+  them itself.
+- Proved: an unjudged flash's picture and figures come from its image alone, and not from its cause.
+  That doesn't prove that they give no hint of its reading, which comes from the same image.
 - Proved: a flash has no effect to show until it's in the logbook. Its effect then has its night's
   count of rings, and the estimates just before and after that verdict. A rejected ring moves nothing.
-- Proved: no method of a logbook changes or removes a verdict, or changes a finished run at all. The
-  truth is given only once a run is finished or all judged, and no verdict is taken after that. A new
-  run replaces the whole logbook.
-- Proved: noise with the same light has the same shade in every flash, however bright its ring.
+- Proved: a logbook never changes or removes a verdict, and a finished one doesn't change at all. The
+  real efficiencies are given only once a run is finished or all judged, and no verdict is taken
+  after that. A new run replaces the whole logbook.
+- Proved: a pixel that cleaning drops is shaded by its own light alone, however bright the ring is.
 - Only tested: that dim and bright rings are drawn alike, each scaled to its own light. Cleaning does
   leave a dim ring a little thinner: about 82 pixels under 70%, and 88 over 80%, give or take 5.
-- Where it stops: desk.stet, logbook.stet, truth.stet and the code that makes and measures a flash
-  are inside the seal. Everything follows from the saved seed, so someone who copies the formulas can
-  work it out.
+- Where it stops: the compiler's checks trust desk.stet, logbook.stet, truth.stet and the code that
+  makes and measures a flash. Everything follows from the saved seed, so someone who copies the
+  formulas can work it out.
 - Only tested: that verdicts outlast a browser that's killed, and that a save that's cleared or
   damaged never brings back a run that's been seen.
 - **A verdict or a finish is final only once it's saved.** If the browser's storage is full, judging
@@ -131,11 +134,10 @@ panic. What the page draws from that code, and what the browser saves, is only t
 
 **Caught divided by due is the ring's reading.**
 - Proved: caught is the light in the working pixels along the fitted circle, kept by cleaning or not.
-  Due is the sum of what those pixels were due, to the nearest photon. A ring has the same two
-  numbers as it would without its dead pixels.
+  Due is the sum of what those pixels were due, to the nearest photon. A dead pixel adds to neither.
 - Proved: for every flash they give its reading, allowing for half a photon in due, and for the
   reading being rounded down to a tenth of a point. A reading stops at 0% and at 999.9%.
-- Only tested: the geometry, as above, and the line's words and layout.
+- Only tested: the geometry, as above.
 
 **A night with too few accepted rings shows no estimate.**
 - Proved: a night has an estimate exactly when it has three or more accepted rings. It's their mean,
@@ -156,10 +158,11 @@ panic. What the page draws from that code, and what the browser saves, is only t
 
 **The trial uses only judged flashes, and trying limits changes nothing else.**
 - Proved: a flash fails exactly when it goes past a limit, and tightening one never lets a flash in.
-  A typed value is taken exactly when the table above allows it, and changes only its own limit.
+  The value in a box is taken exactly when the table above allows it, and changes only its own limit.
+  The browser may drop a character as it's typed, so that 2,5 becomes 25.
 - Proved: the trial's sample is the logbook's flashes and no others. Its counts, its disagreements
-  and each night's estimate and dots follow from that sample and the limits. That the desk hands it
-  that sample, and the real efficiency only once the run is over, is only tested.
+  and each night's estimate and dots follow from that sample and the limits. That it's given the
+  real efficiency only once the run is over is only tested.
 - Proved: a night with fewer than three passing rings has no estimate and no dots in the trial.
 - Proved: a verdict is logged with the figures that its flash shows, and the trial goes by those. An
   old save has none, so its flashes are made again, which takes about a third of a second for 200.
@@ -167,18 +170,22 @@ panic. What the page draws from that code, and what the browser saves, is only t
   save, the main chart and the queue stay just as they were is also tested.
 
 **Limits judge just the flashes that are left, and accept exactly those that pass.**
-- Proved: they judge exactly when there are 20 verdicts and the run isn't over, and otherwise change
-  nothing. They add one verdict for each unjudged flash, in order, and leave the earlier ones alone.
+- Proved: they can judge exactly when there are 20 verdicts or more and the run isn't over. They add
+  one verdict for each unjudged flash, in order, and leave the earlier ones alone.
 - Proved: each is accepted exactly when its flash passes, and is logged with those limits. A trial of
   the same limits disagrees with none of them.
 - Only tested: that the limits are the ones in the question, that the verdicts are saved together,
   and what happens if another tab acts while the question is open.
 
-It's also proved that the desk's `finish`, `judge_rest` and `start_over` are called only after a yes,
-and that a new run is never the field guide's. That nothing else in desk.stet replaces a run, making
-up flashes, the accuracy of the fit, the chart's axis, the trial's average miss and the figures in the
-results are only tested. Over 600 flashes, whole rings read within half a point of the truth on
-average.
+**The page asks before it ends a run early, or erases one.**
+- Proved: finishing a run, judging the rest and starting a new run each happen only after a yes. A
+  new run is never the one that the field guide's examples come from.
+- Only tested: that nothing else replaces a run.
+
+**How close the answers are to the truth is only tested.** That covers making up the flashes, the
+fit, the chart's axis, the trial's average miss and the figures in the results. In a survey of 600
+flashes, a single whole ring was typically two or three points off, and the mean of their errors was
+within half a point of zero.
 
 ## Where the brief was silent
 
