@@ -46,6 +46,14 @@ claim before desk.judge_rest(_, _) { dialog.confirm returned true }
 claim before desk.finish(_) { dialog.confirm returned true }
 claim before desk.start_over(_) { dialog.confirm returned true }
 
+// Nothing is saved over a run that a crash took, and that the browser has yet to put back. The one
+// earlier write moves an old version's logbook, before the page has started.
+claim before Storage.set_if_unchanged { desk.has_latest_save returned true }
+
+claim before Storage.set {
+  desk.has_latest_save returned true or Storage.get(:local, "logbook") returned some(_)
+}
+
 table Volume | title: Str {
   guide      | "Field guide"
   logbook    | "Logbook"

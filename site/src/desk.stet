@@ -26,6 +26,18 @@ live saved =
 // These are saved apart from the logbook, so that they outlast its run and can't disturb it.
 live saved_limits = storage.slot("limits", limits.starting, area: :unsent)
 
+// After a crash, the slots start with an old save, and a change to that would replace the latest.
+var is_restored = false
+
+// Storage's files are read in turn, and the copy that outlasts a crash is read first. So any answer
+// about one, even a refusal, comes after that's been put back. test/opening.py checks this.
+task await_restore {
+  _ = await Storage.get_file("logbook")
+  @is_restored = true
+}
+
+pub fn has_latest_save() -> Bool { @is_restored }
+
 // The save may be cleared while the page is open, so a spare that's been used is replaced.
 task replace_spare {
   run while @saved.found?.seed == @spare_run.seed
