@@ -20,7 +20,7 @@ It's written in Stet, whose pages are experimental. It has been tried only in Ch
     stet run --watch    # serves it at http://127.0.0.1:8080, and needs Node 22.15 or later
     stet prove          # proves the claims
     stet test           # runs the tests, some of them in Chromium
-    stet test --scripts # also kills a Chromium to check the save, and needs Python 3.10 or later
+    stet test --scripts # also runs the scripts in test/, which need Python 3.10 or later
     stet release        # writes the site to site/dist
 
 ## A ring's photons
@@ -131,6 +131,18 @@ far, and change the reading by tens of points.
   sealed again, and a finished run reopens. The page says so until a save works, and the browser asks
   before a reload, though a phone may not. If another tab saves meanwhile, that tab's verdicts stand,
   and this one can never save.
+
+**Nothing that's pressed as the page opens can change a saved run.**
+
+After a crash, the browser takes a moment to put the latest save back. Until it has, the page says
+"Opening your run…", shows no flash or button, and ignores keys. That isn't a fixed wait, so it
+lasts as long as a slow disk needs.
+- Proved: the page writes to storage only after the desk says that it has the latest save, or, to
+  move an earlier version's logbook, after the browser has answered the desk's read.
+- Only tested: that the desk says so only after that answer, and that the answer comes after the
+  latest save is back. Stet doesn't promise that order, so test/opening.py checks it.
+- Where it stops: if the browser refuses IndexedDB, or hasn't opened it in about 40 seconds, the page
+  goes on from the save that it can read, which a crash may have left up to a minute behind.
 
 **Caught divided by due is the ring's reading.**
 - Proved: caught is the light in the working pixels along the fitted circle, kept by cleaning or not.

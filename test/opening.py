@@ -93,3 +93,11 @@ with new_profile() as profile, Browser(profile) as browser:
         tab.wait_for(".camera h2", "Night 1, flash 3")
         assert tab.text_of("dialog h2") is None and tab.text_of(".reading") is None
         assert saves(tab.run(READ)).items() >= latest.items(), f"the latest save gave way to {name}"
+
+    # A browser that refuses IndexedDB has nothing to put back, and mustn't keep the page waiting.
+    tab.call("Page.enable")
+    tab.call("Page.addScriptToEvaluateOnNewDocument",
+             source="indexedDB.open = () => { throw new DOMException('refused', 'SecurityError') }")
+    tab.visit("/")
+    tab.judge("r")
+    assert len(tab.logbook()["entries"]) == 3

@@ -46,12 +46,11 @@ claim before desk.judge_rest(_, _) { dialog.confirm returned true }
 claim before desk.finish(_) { dialog.confirm returned true }
 claim before desk.start_over(_) { dialog.confirm returned true }
 
-// Nothing is saved over a run that a crash took, and that the browser has yet to put back. The one
-// earlier write moves an old version's logbook, before the page has started.
+// Nothing is saved over a run that a crash took, and that the browser has yet to put back.
 claim before Storage.set_if_unchanged { desk.has_latest_save returned true }
 
 claim before Storage.set {
-  desk.has_latest_save returned true or Storage.get(:local, "logbook") returned some(_)
+  desk.has_latest_save returned true or Storage.get_file returned _
 }
 
 table Volume | title: Str {
@@ -64,16 +63,21 @@ view Page() {
   <div class="page dark" on.keydown={judging.hear_key(event)}>
     <Masthead/>
     <main>
-      if desk.is_unreadable {
-        <p class="alert warning">"Your saved logbook couldn't be read, so this is a new run."</p>
-      }
-      if desk.is_unsaved { <Unsaved/> }
-      <Workbench/>
-      <Shelf/>
+      // An old save isn't shown, since a key that's meant for its flash could land on another.
+      if desk.has_latest_save() { <Run/> } else { <p class="empty">"Opening your run…"</p> }
     </main>
     <tooltips.Tooltips/>
     <dialog.ConfirmDialog/>
   </div>
+}
+
+view Run() {
+  if desk.is_unreadable {
+    <p class="alert warning">"Your saved logbook couldn't be read, so this is a new run."</p>
+  }
+  if desk.is_unsaved { <Unsaved/> }
+  <Workbench/>
+  <Shelf/>
 }
 
 // A reload would undo verdicts whose effects have been seen, so the browser asks first.

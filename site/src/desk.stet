@@ -18,7 +18,7 @@ var spare_run = new_run()
 var just_judged: FlashId? = none
 
 // Which part of the browser's storage has the logbook.
-var area = move_old_save()
+var area = area_of_save()
 
 live saved =
   storage.slot("logbook", @spare_run, area: @area, on.outside_change: @just_judged = none)
@@ -33,7 +33,9 @@ var is_restored = false
 // about one, even a refusal, comes after that's been put back. test/opening.py checks this.
 task await_restore {
   _ = await Storage.get_file("logbook")
-  @is_restored = true
+
+  // A slot can't change its area, so the page opens again once the logbook has moved.
+  if @area == :local and move_old_save() { Nav.reload() } else { @is_restored = true }
 }
 
 pub fn has_latest_save() -> Bool { @is_restored }
@@ -84,18 +86,25 @@ pub fn new_run() -> Logbook {
   Logbook(u32(Random.below(1_000_000_000)))
 }
 
-// Returns where to keep the logbook. Only :unsent outlasts a crash, so one that an earlier version
-// left in :local is moved there. If there's no room for that, it stays in use where it is.
-fn move_old_save() -> page.StorageArea {
-  if Storage.get(:unsent, "logbook") is none and Storage.get(:local, "logbook") is some(text) {
-    if not Storage.set(:unsent, "logbook", text) { return :local }
-    _ = Storage.set(:local, "logbook", none)
+// Only :unsent outlasts a crash, but an earlier version kept its logbook in :local.
+fn area_of_save() -> page.StorageArea {
+  is_old = Storage.get(:unsent, "logbook") is none and Storage.get(:local, "logbook") is not none
+  if is_old { :local } else { :unsent }
+}
+
+// Returns false if there's no room to move it, and then it stays in use where it is.
+fn move_old_save() -> Bool {
+  if area_of_save() == :local
+      and not Storage.set(:unsent, "logbook", Storage.get(:local, "logbook")) {
+    return false
   }
 
-  :unsent
+  _ = Storage.set(:local, "logbook", none)
+  true
 }
 
 pub fn judge(verdict: Verdict) {
+  if not has_latest_save() { return }
   judged = @shown else return
   if @saved.change(it => it.judge(judged, verdict)) { @just_judged = judged.id }
 }
@@ -103,20 +112,23 @@ pub fn judge(verdict: Verdict) {
 // It's one change to the newest save, so another tab's verdicts stand and none of these is saved
 // without the others.
 pub fn judge_rest(run_seed: Seed, chosen: Limits) {
+  if not has_latest_save() { return }
   @saved.change(it => if it.seed == run_seed { _ = it.judge_rest(chosen) })
   @just_judged = none
 }
 
 // Returns false if what was typed is refused.
 pub fn set_limit(limit: Limit, typed: Str) -> Bool {
-  @saved_limits.change(it => it.set(limit, typed))
+  has_latest_save() and @saved_limits.change(it => it.set(limit, typed))
 }
 
 pub fn leave_out_doubtful(is_left_out: Bool) {
+  if not has_latest_save() { return }
   @saved_limits.change(it => it.leaves_out_doubtful = is_left_out)
 }
 
 pub fn save_again() {
+  if not has_latest_save() { return }
   @saved.change(_ => {})
   if @are_limits_unsaved {
     @saved_limits.change(_ => {})
@@ -126,11 +138,13 @@ pub fn save_again() {
 pub fn show_next() { @just_judged = none }
 
 pub fn finish(run_seed: Seed) {
+  if not has_latest_save() { return }
   @saved.change(it => if it.seed == run_seed { it.finish() })
   @just_judged = none
 }
 
 pub fn start_over(run_seed: Seed) {
+  if not has_latest_save() { return }
   fresh = new_run()
   @saved.change(it => if it.seed == run_seed { it = copy fresh })
   @just_judged = none

@@ -12,14 +12,16 @@ pub view Masthead() {
       "Muons draw rings on a gamma-ray telescope's camera in Namibia. "
       "Accept the whole, clean ones to learn how much light its mirrors have lost."
     </p>
-    if desk.shown is none {
-      <button class="primary" on.click={ask_to_start_over()}>"Start a new run"</button>
-    } else {
-      <button class.primary={desk.is_good_enough} on.click={ask_to_finish()}>
-        "Finish the run"
-      </button>
-    }
+    if desk.has_latest_save() { <RunButton/> }
   </header>
+}
+
+view RunButton() {
+  if desk.shown is none {
+    <button class="primary" on.click={ask_to_start_over()}>"Start a new run"</button>
+  } else {
+    <button class.primary={desk.is_good_enough} on.click={ask_to_finish()}>"Finish the run"</button>
+  }
 }
 
 // Another tab may start a new run while a question is open, so each of these names the run that it
