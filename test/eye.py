@@ -1,0 +1,82 @@
+"""Says whether things on the page can be seen, by comparing pictures with and without them."""
+
+# This is WCAG's least contrast for a mark. A word is judged by its strongest pixel, so it does too.
+LEAST_CONTRAST = 3
+
+SET_STYLE = """async rules => {
+  const sheet = new CSSStyleSheet()
+  sheet.replaceSync(`*, ::before { transition: none !important; animation: none !important } ${rules}`)
+  document.adoptedStyleSheets = [sheet]
+  await new Promise(requestAnimationFrame)
+}"""
+
+# A dialog covers the page, so then only what's in it counts.
+BOXES = """(selector, isText) => {
+  const found = []
+  for (const element of (document.querySelector("dialog[open]") ?? document).querySelectorAll(selector)) {
+    if (!element.checkVisibility({visibilityProperty: true}) || element.closest(".sr-only, :disabled")) continue
+    const texts = [...element.childNodes].filter(node => node.nodeType == Node.TEXT_NODE && node.data.trim())
+    for (const node of isText ? texts : [element]) {
+      const range = new Range()
+      range.selectNode(node)
+      const {x, y, width, height} = (isText ? range : element).getBoundingClientRect()
+      if (width > 0) found.push({name: node.textContent || selector, x, y, width, height})
+    }
+  }
+  return found
+}"""
+
+COMPARE = """async (pictures, boxes, area) => {
+  const [shown, hidden] = await Promise.all(pictures.map(async text => {
+    const image = await createImageBitmap(new Blob([Uint8Array.from(atob(text), c => c.charCodeAt(0))]))
+    const canvas = new OffscreenCanvas(image.width, image.height).getContext("2d", {willReadFrequently: true})
+    canvas.drawImage(image, 0, 0)
+    return canvas
+  }))
+  const linear = Array.from({length: 256}, (_, v) => v < 11 ? v / 3295 : ((v + 14) / 269) ** 2.4)
+  const light = (p, at) => 0.05 + 0.2126 * linear[p[at]] + 0.7152 * linear[p[at + 1]] + 0.0722 * linear[p[at + 2]]
+  return boxes.map(box => {
+    const [a, b] = [shown, hidden].map(canvas =>
+      canvas.getImageData(box.x - area.x - 1, box.y - area.y - 1, box.width + 2, box.height + 2).data)
+    let contrast = 1
+    for (let at = 0; at < a.length; at += 4) {
+      contrast = Math.max(contrast, light(a, at) / light(b, at), light(b, at) / light(a, at))
+    }
+    return {name: box.name, contrast}
+  })
+}"""
+
+
+def look(tab, boxes, hiding):
+    left, top = (max(int(min(box[side] for box in boxes)) - 2, 0) for side in "xy")
+    area = {"x": left, "y": top, "scale": 1,
+            "width": int(max(box["x"] + box["width"] for box in boxes)) + 3 - left,
+            "height": int(max(box["y"] + box["height"] for box in boxes)) + 3 - top}
+    pictures = []
+    for rules in [hiding, ""]:
+        tab.run(SET_STYLE, rules)
+        pictures.insert(0, tab.call("Page.captureScreenshot", clip=area, optimizeForSpeed=True)["data"])
+    return tab.run(COMPARE, pictures, boxes, area)
+
+
+def lay_out(tab, width, media="", **features):
+    """Makes the window as tall as the page, so that all of it is in each picture."""
+    tab.call("Emulation.setEmulatedMedia", media=media,
+             features=[{"name": name.replace("_", "-"), "value": value} for name, value in features.items()])
+    tab.resize(width, 900)
+    tab.run(SET_STYLE, "")
+    tab.resize(width, tab.run("() => document.documentElement.scrollHeight") + 100)
+
+
+def marks_seen(tab, selector):
+    """How many of the selector's matches can be seen. It may end in ::before."""
+    boxes = tab.run(BOXES, selector.removesuffix("::before"), False)
+    found = look(tab, boxes, f"{selector} {{ opacity: 0 !important }}") if boxes else []
+    return sum(mark["contrast"] >= LEAST_CONTRAST for mark in found)
+
+
+def words_seen(tab):
+    """Each piece of text that can be read, and each that can't."""
+    found = look(tab, tab.run(BOXES, "body *", True), "* { -webkit-text-fill-color: transparent !important }")
+    return ([word["name"] for word in found if word["contrast"] >= LEAST_CONTRAST],
+            [word["name"] for word in found if word["contrast"] < LEAST_CONTRAST])
