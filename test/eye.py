@@ -65,7 +65,10 @@ def lay_out(tab, width, media="", **features):
              features=[{"name": name.replace("_", "-"), "value": value} for name, value in features.items()])
     tab.resize(width, 900)
     tab.run(SET_STYLE, "")
-    tab.resize(width, tab.run("() => document.documentElement.scrollHeight") + 100)
+
+    # The camera's picture grows with the window.
+    while (height := tab.run("() => document.documentElement.scrollHeight")) > tab.run("() => innerHeight"):
+        tab.resize(width, height + 100)
 
 
 def marks_seen(tab, selector):
@@ -80,3 +83,48 @@ def words_seen(tab):
     found = look(tab, tab.run(BOXES, "body *", True), "* { -webkit-text-fill-color: transparent !important }")
     return ([word["name"] for word in found if word["contrast"] >= LEAST_CONTRAST],
             [word["name"] for word in found if word["contrast"] < LEAST_CONTRAST])
+
+
+# A mark is a box with nothing in it, or one that's drawn before a key's words.
+MARKS = """() => [...new Set([...document.querySelectorAll(".page :is(div, i, span):empty, .key li")].flatMap(mark => {
+  const name = element => element.localName + [...element.classList].map(it => `.${CSS.escape(it)}`).join("")
+  if (mark.localName != "li") return `${name(mark.parentElement)} > ${name(mark)}`
+  return getComputedStyle(mark, "::before").content == "none" ? [] : `.key ${name(mark)}::before`
+}))]"""
+
+
+def screens(tab):
+    """Goes through a run, and stops at each screen that has something new on it."""
+    tab.start_run(7)
+    yield "a new run"
+    tab.judge("rr" + "a" * 32)
+    tab.press("a")
+    tab.click("[role=tab]:nth-of-type(2)")
+    tab.wait_for(".history .link", "Night 8, flash 4")
+    yield "a verdict and the logbook"
+    tab.click(".history .link")
+    tab.wait_for("dialog h2", "Night 8, flash 4")
+    yield "an opened flash"
+    tab.click("dialog header button")
+    tab.click("#next")
+    tab.click("[role=tab]:nth-of-type(3)")
+    tab.wait_for(".camera h2", "Night 8, flash 5")
+    yield "a waiting flash and the trial"
+    tab.say_yes_to(".rest button", "Judge the 165 flashes left?")
+    yield "the results"
+
+
+def expect_nothing_lost(tab, screen, width, media, known):
+    """Every word can be read in each medium, and every mark that a plain screen shows can be seen.
+
+    `known` has the kinds of mark that have been checked on other screens.
+    """
+    lay_out(tab, width)
+    marks = {mark: marks_seen(tab, mark) for mark in tab.run(MARKS) if mark not in known}
+    known.update(mark for mark, count in marks.items() if count > 0)
+    for medium in media:
+        lay_out(tab, width, **medium)
+        read, unread = words_seen(tab)
+        lost = [mark for mark, count in marks.items() if count > 0 and marks_seen(tab, mark) < count]
+        assert read and not unread and not lost, f"{screen}, in {medium}, loses {unread + lost}"
+    lay_out(tab, width)
