@@ -70,6 +70,11 @@ the same.
 - The logbook says whether each verdict was by hand or by limits, and an old save's are all by hand.
   The results give the limits that judged, and score hand and limits separately.
 
+## On paper
+
+The page prints dark on white, and the same with background graphics on or off. Each chart stays on
+one sheet with its marks, its nights and its key. That's only tested, by test/print.py.
+
 ## The rules that it keeps
 
 The proofs are about the code that works things out, and about calls that return. None rules out a

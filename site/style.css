@@ -14,18 +14,38 @@
   --missing: #b3b8c6;
   --good: #5fe0ae;
   --sand: #ecc98f;
+  --dashes: var(--missing);
+  --truth: white;
+
+  /* Marks and bars are backgrounds, which a printer would otherwise leave out. */
+  print-color-adjust: exact;
 }
 
-/* The page is always a night sky, whatever the device prefers. */
-:root:has(.dark) {
-  --background: #070a18;
-  --card: #0d1226;
-  --popover: #141b36;
-  --muted: #182040;
-  --secondary: #1b2347;
-  --accent: #252f5c;
-  --border: #232b4d;
-  --muted-foreground: #a3aed0;
+/* On a screen the page is always a night sky, whatever the device prefers. */
+@media screen {
+  :root:has(.dark) {
+    --background: #070a18;
+    --card: #0d1226;
+    --popover: #141b36;
+    --muted: #182040;
+    --secondary: #1b2347;
+    --accent: #252f5c;
+    --border: #232b4d;
+    --muted-foreground: #a3aed0;
+  }
+}
+
+/* Paper is white, so it takes darker colors. */
+@media print {
+  :root {
+    --ring-light: #0a6fa8;
+    --stray-light: #c2610a;
+    --gap-color: #d61f52;
+    --good: #087a50;
+    --sand: #8f5c00;
+    --dashes: #4a4f5e;
+    --truth: black;
+  }
 }
 
 .page { max-width: 84rem; margin-inline: auto; padding: 0 1.25rem 2rem; }
@@ -46,11 +66,17 @@ hgroup p { margin: 0; color: var(--muted-foreground); font-size: 0.875rem; }
 .key li { display: flex; align-items: center; gap: 0.35rem; margin: 0; }
 
 .workbench { display: grid; grid-template-columns: minmax(0, 5fr) minmax(0, 6fr); grid-template-rows: auto 1fr; gap: 1rem; }
+.workbench > .panel { break-inside: avoid; }
 .workbench > .camera { grid-row: span 2; }
 .workbench.over { grid-template-rows: auto; }
 
 .shelf { padding-top: 0.4rem; }
 .shelf [role=tabpanel] { padding-top: 0.75rem; }
+
+@media print {
+  :root:has(.dark) { --background: white; }
+  .page { padding: 0; }
+}
 
 @media (width < 62rem) {
   .workbench { grid-template-columns: minmax(0, 1fr); grid-template-rows: none; }

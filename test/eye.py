@@ -100,10 +100,10 @@ def screens(tab):
     tab.judge("rr" + "a" * 32)
     tab.press("a")
     tab.click("[role=tab]:nth-of-type(2)")
-    tab.wait_for(".history .link", "Night 8, flash 4")
+    tab.wait_for(".history .link", "Night 3, flash 4")
     yield "a verdict and the logbook"
     tab.click(".history .link")
-    tab.wait_for("dialog h2", "Night 8, flash 4")
+    tab.wait_for("dialog h2", "Night 3, flash 4")
     yield "an opened flash"
     tab.click("dialog header button")
     tab.click("#next")

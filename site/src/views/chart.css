@@ -15,7 +15,7 @@
 .marks { position: absolute; inset: 0 0 var(--footer); }
 .marks > div { position: absolute; left: 50%; translate: -50% 50%; transition: bottom 400ms, top 400ms; }
 
-.marks > .truth { width: 100%; border-top: 2px dashed white; opacity: 0.75; }
+.marks > .truth { width: 100%; border-top: 2px dashed var(--truth); opacity: 0.75; }
 .marks > .mean { width: 0.65rem; height: 0.65rem; border-radius: 50%; background: var(--tone); }
 .marks > .dot { left: 76%; width: 4px; height: 4px; border-radius: 50%; background: var(--ring-light); opacity: 0.8; }
 
@@ -40,7 +40,7 @@
 .sample { width: 0.6rem; height: 0.6rem; border-radius: 50%; background: var(--sand); }
 .sample.settled { background: var(--good); }
 .sample.one-ring { width: 4px; height: 4px; background: var(--ring-light); }
-.sample.real { width: 1.1rem; height: 0; border-top: 2px dashed white; border-radius: 0; background: none; }
+.sample.real { width: 1.1rem; height: 0; border-top: 2px dashed var(--truth); border-radius: 0; background: none; }
 
 @container (width < 31rem) {
   .night::before { content: none; }

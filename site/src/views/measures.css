@@ -22,6 +22,10 @@ small { color: var(--muted-foreground); font-size: 0.75rem; }
 .bar.gap { height: 3px; background: var(--gap-color); }
 
 /* A missing sector is an empty outline of the usual height, so that it doesn't read as a dip. */
-.bar.missing { height: 36%; border: 1px dashed var(--missing); border-bottom: 0; }
+.bar.missing { height: 36%; border: 1px dashed var(--dashes); border-bottom: 0; }
 
 .hours { display: flex; justify-content: space-between; }
+
+@media print {
+  .zone { background: color-mix(in srgb, var(--good) 80%, transparent); }
+}

@@ -1,5 +1,5 @@
 /* The dashed frame sets it apart from the real chart. */
-.trial { display: flex; flex-direction: column; gap: 0.6rem; min-height: 30rem; padding: 0.75rem 1rem; border: 1px dashed var(--sand); border-radius: 0.7rem; }
+.trial { display: flex; flex-direction: column; gap: 0.6rem; min-height: 30rem; padding: 0.75rem 1rem; border: 1px dashed var(--sand); border-radius: 0.7rem; break-inside: avoid; }
 .badge { vertical-align: middle; font-family: var(--font-sans); }
 
 .counts { display: grid; grid-template-columns: repeat(auto-fit, minmax(8rem, 1fr)); gap: 0.5rem; margin: 0; }
