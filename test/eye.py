@@ -38,10 +38,12 @@ COMPARE = """async (pictures, boxes, area) => {
   return boxes.map(box => {
     const [a, b] = [shown, hidden].map(canvas =>
       canvas.getImageData(box.x - area.x - 1, box.y - area.y - 1, box.width + 2, box.height + 2).data)
-    let contrast = 1
-    for (let at = 0; at < a.length; at += 4) {
-      contrast = Math.max(contrast, light(a, at) / light(b, at), light(b, at) / light(a, at))
-    }
+    const [over, under] = [a, b].map(p => Float64Array.from({length: p.length / 4}, (_, i) => light(p, 4 * i)))
+
+    // Each pixel that changed is set against the usual ground, so that rubbing out a line doesn't count.
+    const ground = under.toSorted()[under.length >> 1]
+    const contrast = over.reduce(
+      (most, it, i) => it == under[i] ? most : Math.max(most, it / ground, ground / it), 1)
     return {name: box.name, contrast}
   })
 }"""
