@@ -12,6 +12,7 @@ class Handler(http.server.SimpleHTTPRequestHandler):
 
 server = http.server.ThreadingHTTPServer(
     ("127.0.0.1", 0), functools.partial(Handler, directory=os.environ["SITE"]))
+server.handle_error = lambda *_: None  # A tab may leave, or be killed, in the middle of a reply.
 threading.Thread(target=server.serve_forever, daemon=True).start()
 
 

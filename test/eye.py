@@ -1,4 +1,4 @@
-"""Says whether things on the page can be seen, by comparing pictures with and without them."""
+"""Says whether the page's words and marks can be seen, going by pictures of it."""
 
 # This is WCAG's least contrast for a mark. A word is judged by its strongest pixel, so it does too.
 LEAST_CONTRAST = 3
@@ -36,26 +36,28 @@ COMPARE = """async (pictures, boxes, area) => {
   const linear = Array.from({length: 256}, (_, v) => v < 11 ? v / 3295 : ((v + 14) / 269) ** 2.4)
   const light = (p, at) => 0.05 + 0.2126 * linear[p[at]] + 0.7152 * linear[p[at + 1]] + 0.0722 * linear[p[at + 2]]
   return boxes.map(box => {
-    const [a, b] = [shown, hidden].map(canvas =>
+    const [a, b] = [shown, hidden ?? shown].map(canvas =>
       canvas.getImageData(box.x - area.x - 1, box.y - area.y - 1, box.width + 2, box.height + 2).data)
     const [over, under] = [a, b].map(p => Float64Array.from({length: p.length / 4}, (_, i) => light(p, 4 * i)))
 
-    // Each pixel that changed is set against the usual ground, so that rubbing out a line doesn't count.
+    // A mark has to stand out from the usual ground as well, or else rubbing out a line would count.
     const ground = under.toSorted()[under.length >> 1]
-    const contrast = over.reduce(
-      (most, it, i) => it == under[i] ? most : Math.max(most, it / ground, ground / it), 1)
+    const ratio = (one, other) => Math.max(one / other, other / one)
+    const contrast = over.reduce((most, it, i) =>
+      Math.max(most, Math.min(ratio(it, ground), hidden ? ratio(it, under[i]) : Infinity)), 1)
     return {name: box.name, contrast}
   })
 }"""
 
 
-def look(tab, boxes, hiding):
+def look(tab, boxes, hiding=None):
+    """Gives each box's greatest contrast. With `hiding`, only what those rules hide counts."""
     left, top = (max(int(min(box[side] for box in boxes)) - 2, 0) for side in "xy")
     area = {"x": left, "y": top, "scale": 1,
             "width": int(max(box["x"] + box["width"] for box in boxes)) + 3 - left,
             "height": int(max(box["y"] + box["height"] for box in boxes)) + 3 - top}
     pictures = []
-    for rules in [hiding, ""]:
+    for rules in [hiding, ""] if hiding else [""]:
         tab.run(SET_STYLE, rules)
         pictures.insert(0, tab.call("Page.captureScreenshot", clip=area, optimizeForSpeed=True)["data"])
     return tab.run(COMPARE, pictures, boxes, area)
@@ -82,7 +84,7 @@ def marks_seen(tab, selector):
 
 def words_seen(tab):
     """Each piece of text that can be read, and each that can't."""
-    found = look(tab, tab.run(BOXES, "body *", True), "* { -webkit-text-fill-color: transparent !important }")
+    found = look(tab, tab.run(BOXES, "body *", True))
     return ([word["name"] for word in found if word["contrast"] >= LEAST_CONTRAST],
             [word["name"] for word in found if word["contrast"] < LEAST_CONTRAST])
 
