@@ -70,10 +70,15 @@ the same.
 - The logbook says whether each verdict was by hand or by limits, and an old save's are all by hand.
   The results give the limits that judged, and score hand and limits separately.
 
-## On paper
+## On paper, and in high contrast
 
 The page prints dark on white, and the same with background graphics on or off. Each chart stays on
-one sheet with its marks, its nights and its key. That's only tested, by test/print.py.
+one sheet with its marks, its nights and its key.
+
+With forced colors, the bars, the gauges, the chart's marks and both keys keep colors of their own,
+which are darker on a light ground. An uncertain night's mean is then a diamond.
+
+Both are only tested, by test/print.py and test/contrast.py, with the colors emulated.
 
 ## The rules that it keeps
 

@@ -35,8 +35,8 @@
   }
 }
 
-/* Paper is white, so it takes darker colors. */
-@media print {
+/* Paper and light high contrast are white, so they take darker colors. */
+@media print, (forced-colors: active) and (prefers-color-scheme: light) {
   :root {
     --ring-light: #0a6fa8;
     --stray-light: #c2610a;

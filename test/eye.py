@@ -35,27 +35,30 @@ COMPARE = """async (pictures, boxes, area) => {
   }))
   const linear = Array.from({length: 256}, (_, v) => v < 11 ? v / 3295 : ((v + 14) / 269) ** 2.4)
   const light = (p, at) => 0.05 + 0.2126 * linear[p[at]] + 0.7152 * linear[p[at + 1]] + 0.0722 * linear[p[at + 2]]
-  return boxes.map(box => {
-    const [a, b] = [shown, hidden ?? shown].map(canvas =>
-      canvas.getImageData(box.x - area.x - 1, box.y - area.y - 1, box.width + 2, box.height + 2).data)
-    const [over, under] = [a, b].map(p => Float64Array.from({length: p.length / 4}, (_, i) => light(p, 4 * i)))
+  return boxes.map(({name, x, y, width, height}) => {
+    const read = (canvas, margin) => {
+      const p = canvas.getImageData(x - area.x - margin, y - area.y - margin, width + 2 * margin, height + 2 * margin).data
+      return Float64Array.from({length: p.length / 4}, (_, i) => light(p, 4 * i))
+    }
+    const [over, under] = [read(shown, 1), read(hidden ?? shown, 1)]
 
-    // A mark has to stand out from the usual ground as well, or else rubbing out a line would count.
-    const ground = under.toSorted()[under.length >> 1]
+    // A mark has to stand out from the ground around it too, or else rubbing out a line would count.
+    const around = hidden ? read(hidden, 4) : under
+    const ground = around.toSorted()[around.length >> 1]
     const ratio = (one, other) => Math.max(one / other, other / one)
     const contrast = over.reduce((most, it, i) =>
       Math.max(most, Math.min(ratio(it, ground), hidden ? ratio(it, under[i]) : Infinity)), 1)
-    return {name: box.name, contrast}
+    return {name, contrast}
   })
 }"""
 
 
 def look(tab, boxes, hiding=None):
     """Gives each box's greatest contrast. With `hiding`, only what those rules hide counts."""
-    left, top = (max(int(min(box[side] for box in boxes)) - 2, 0) for side in "xy")
+    left, top = (max(int(min(box[side] for box in boxes)) - 5, 0) for side in "xy")
     area = {"x": left, "y": top, "scale": 1,
-            "width": int(max(box["x"] + box["width"] for box in boxes)) + 3 - left,
-            "height": int(max(box["y"] + box["height"] for box in boxes)) + 3 - top}
+            "width": int(max(box["x"] + box["width"] for box in boxes)) + 6 - left,
+            "height": int(max(box["y"] + box["height"] for box in boxes)) + 6 - top}
     pictures = []
     for rules in [hiding, ""] if hiding else [""]:
         tab.run(SET_STYLE, rules)

@@ -53,6 +53,17 @@
   .pips i { width: 6px; height: 6px; }
 }
 
+/* High contrast would take away these marks' backgrounds. It leaves the figures all one color, so
+   an uncertain night has a shape of its own too. */
+@media (forced-colors: active) {
+  .mean, .dot, .error-bar, .pips .filled, .sample { forced-color-adjust: none; }
+  .nights li:not(.settled) .mean, .sample.uncertain { border-radius: 0; rotate: 45deg; scale: 0.9; }
+
+  /* At full strength, a gridline would swallow the marks that lie on it. */
+  .tick { forced-color-adjust: none; border-color: color-mix(in srgb, CanvasText 35%, Canvas); }
+  .tick span { color: CanvasText; }
+}
+
 @media (prefers-reduced-motion: reduce) {
   .marks > div { transition: none; }
 }

@@ -102,7 +102,7 @@ fn describe(night: Column, is_trial: Bool) -> Text {
 pub view ChartKey(shows_truth: Bool, is_trial: Bool = false) {
   <ul class="key" aria-label="Key to the chart">
     <li><i class="sample settled"></i>"Settled"</li>
-    <li><i class="sample"></i>"Still uncertain"</li>
+    <li><i class="sample uncertain"></i>"Still uncertain"</li>
     <li>
       <i class="sample one-ring"></i>if is_trial { "One passing ring" } else { "One accepted ring" }
     </li>

@@ -26,6 +26,12 @@ small { color: var(--muted-foreground); font-size: 0.75rem; }
 
 .hours { display: flex; justify-content: space-between; }
 
-@media print {
+@media print, (forced-colors: active) {
   .zone { background: color-mix(in srgb, var(--good) 80%, transparent); }
+}
+
+/* High contrast would take away these marks' backgrounds. */
+@media (forced-colors: active) {
+  .bar.lit, .bar.gap, .zone, .needle { forced-color-adjust: none; }
+  .track { outline: 1px solid CanvasText; }
 }

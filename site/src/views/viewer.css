@@ -13,6 +13,7 @@ hgroup p { position: relative; text-shadow: 2px 0 1px var(--card), -2px 0 1px va
   content: "";
   width: 0.75rem;
   height: 0.85rem;
+  forced-color-adjust: none; /* The picture keeps its colors in high contrast, so its key does too. */
   clip-path: polygon(50% 0, 100% 25%, 100% 75%, 50% 100%, 0 75%, 0 25%);
 }
 
