@@ -1,4 +1,4 @@
-// Steps that the page tests share. They all open the run whose seed is 7, where night 1 begins:
+// Steps that the page tests share. Most open the run whose seed is 7, where night 1 begins:
 //
 //     flash         1        2       3      4      5      6
 //     cause         clipped  shower  whole  whole  whole  arc
@@ -13,6 +13,9 @@ pub fn open_with(lines: [Line]) -> BrowserTab { open_saved(logbook_text(lines)) 
 pub fn open_rejected(count: Size) -> BrowserTab {
   open_saved(json.encode(judged_book(count, :rejected)))
 }
+
+// A fresh run with other flashes.
+pub fn open_seed(seed: Int) -> BrowserTab { open_saved("\{\"seed\":{seed},\"entries\":[]}") }
 
 pub fn open_saved(text: Str) -> BrowserTab {
   // A test can't reach :unsent until the page has been there.

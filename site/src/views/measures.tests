@@ -1,6 +1,6 @@
 import test_tabs { css }
 import ../run { FlashId }
-import ../visits { open_with, text_of }
+import ../visits { heading, open_limits, open_seed, open_with, text_of, work_through }
 import ../written { rejected }
 
 with test_tabs
@@ -64,4 +64,28 @@ test "a dashed bar beside dead pixels isn't the tallest" {
   tab = open_with(run.nights()[..4].flat_map(night => rejected(night, 20)) + rejected(5, 17))
   expect text_of(tab, ".tallest") == "Tallest bar 1.6×"
   expect tab.name_of(css(".bars")).ends_with("The brightest is 1.6 times the usual.")
+}
+
+test "a ring that's cut off by the edge has gaps there, fails the limits, and reads as it did" {
+  tab = open_limits(open_seed(820))
+  work_through(tab, List.filled(6, "Accept") + List.filled(3, "Reject"))
+  expect heading(tab) == "Night 3, flash 4"
+  expect tab.count(css(".bar.gap")) == 4 and tab.count(css(".camera .sector.gap")) == 4
+  expect text_of(tab, ".gauge.poor strong") == "83%"
+  tab.click("Accept")
+  expect text_of(tab, ".reading") == "68.0%"
+  expect text_of(tab, ".camera hgroup p").ends_with("747 photons caught, of 1,098 due")
+  expect tab.has_text(css(".disputes tbody"), "Night 3, flash 4 Accepted, but fails 83%")
+}
+
+test "gaps at the edge put a ring with a missing sector in doubt" {
+  tab = open_limits(open_seed(937))
+  work_through(tab, ["Reject", "Reject"])
+  expect heading(tab) == "Night 1, flash 3"
+  expect tab.count(css(".camera .sector.gap")) == 2
+  expect tab.count(css(".camera .sector.missing")) == 1
+  expect text_of(tab, ".gauge.doubtful") == "Completeness 91% May be as low as 87%"
+  tab.click("Accept")
+  expect text_of(tab, ".reading") == "64.6%"
+  expect tab.has_text(css(".disputes tbody"), "Night 1, flash 3 Accepted, but fails 91%?")
 }
