@@ -15,9 +15,12 @@ pub type Sector = lit | gap | missing
 
 // What the pixels of one sector show.
 pub fn sector(samples: [Sample]) -> Sector {
-  claim (result == :lit) == samples.any(sample => sample.is_kept)
+  spec past_edge = samples.sum(it => if it.is_past_edge { it.expected } else { 0 })
+  spec is_cut_off = 2 * past_edge > samples.sum(it => it.expected)
+  claim (result == :lit) == (not is_cut_off and samples.any(sample => sample.is_kept))
   claim (result == :gap)
-    == samples.all(it => not it.is_kept and it.reading != :dead and not it.glows_beside_dead)
+    == (is_cut_off
+      or samples.all(it => not it.is_kept and it.reading != :dead and not it.glows_beside_dead))
 
   if samples.any(sample => sample.is_kept) { return :lit }
   if samples.any(sample => sample.is_dead() or sample.glows_beside_dead) { :missing } else { :gap }

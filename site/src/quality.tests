@@ -1,3 +1,5 @@
+import math { tau }
+import random
 import ./camera { Image }
 import ./drawn { middle_ring, ring_image, with_dead, with_reading }
 import ./point { Point }
@@ -95,4 +97,43 @@ test "a dashed bar is never the tallest, even if no bar is solid" {
   dashed = sector_reading(4000, due_to_dead: 1_000_000)
   expect tallest_bar([dashed, sector_reading(800)], 800) == 10
   expect tallest_bar([dashed], 800) is none
+}
+
+test "a sector is a gap once more than half of all its light is past the edge, lit or not" {
+  // Working and dead pixels on the camera are due 1,000,000 between them.
+  inside = each(
+    sector_reading(800),
+    sector_reading(800, due_to_dead: 600_000).map(it => Sample { ..it, expected: 500_000 }),
+    sector_reading(800, due_to_dead: 1_000_000)[1..].list(),
+  )
+
+  outside = Sample { ..sector_reading(0)[0], is_kept: false, is_past_edge: true }
+  expect sector(inside + [outside]) == sector(inside) and sector(inside) != :gap
+  cut_off = inside + [Sample { ..outside, expected: 1_000_001 }]
+  expect sector(cut_off) == :gap and brightness(cut_off) is none
+}
+
+// How far a point is beyond the outermost pixels' centers, which lie on a hexagon.
+fn distance_outside(point: Point) -> F64 {
+  normals = List.filled_by(6, side => Point.polar(1.0, F64(side) * tau / 6.0))
+  farthest = normals.map(it => it.x * point.x + it.y * point.y).max() else panic("it has sides")
+  farthest - F64(camera.reach) * camera.row_height
+}
+
+test "wherever a ring lies, it has gaps where it's off the camera and nowhere else" (seed: u32) {
+  var rng = random.new(seed)
+  radius = 6.0 + 1.7 * rng.float()
+  center = Point.polar(12.0 - radius + 5.5 * rng.float(), tau * rng.float())
+  circle = Circle { center, radius }
+  var image = ring_image(circle, 0.8)
+  for cell in rng.sample(camera.pixels(), 60) { image[cell] = :dead }
+
+  for index, samples in by_sector(ring.samples_along(circle, image, cleaning.clean(image))) {
+    distances = [0.0, 0.5, 1.0].map(part => {
+      distance_outside(center + Point.polar(radius, (F64(index) + part) * tau / 24.0))
+    })
+
+    if distances.all(it => it > 0.7) { expect sector(samples) == :gap }
+    if distances.all(it => it < 0.0) { expect sector(samples) != :gap }
+  }
 }

@@ -27,6 +27,7 @@ pub data Sample {
   expected: Size,
   is_kept: Bool,
   glows_beside_dead: Bool,
+  is_past_edge: Bool = false,
 }
 
 // The light along a ring, in whole photons: what the camera measured, and what perfect mirrors
@@ -42,8 +43,8 @@ pub fn ideal_light(circle: Circle, point: Point) -> F64 {
   peak_light() * (-deviations * deviations / 2.0).exp()
 }
 
-// The pixels along a circle. Light that fell past the camera's edge is lost, so a ring that's cut
-// off there is incomplete, and a cell out there reads zero.
+// The pixels along a circle. Light that fell past the camera's edge is lost, so a cell out there
+// reads zero.
 pub fn samples_along(circle: Circle, image: Image, hits: [Hit]) -> List<Sample> {
   // A dead pixel stays dead, and a working one has the light that it measured.
   claim every sample in result {
@@ -54,6 +55,7 @@ pub fn samples_along(circle: Circle, image: Image, hits: [Hit]) -> List<Sample> 
     }
   }
 
+  claim every sample in result { sample.is_past_edge == not image.has(sample.cell) }
   claim every sample in result { sample.is_kept == hits.any(hit => hit.cell == sample.cell) }
   claim every sample in result {
     sample.glows_beside_dead == cleaning.glows_beside_dead(image, sample.cell)
@@ -83,6 +85,7 @@ pub fn samples_along(circle: Circle, image: Image, hits: [Hit]) -> List<Sample> 
     expected: light_due(circle, cell),
     is_kept: kept.has(cell),
     glows_beside_dead: cleaning.glows_beside_dead(image, cell),
+    is_past_edge: not image.has(cell),
   })
 }
 
