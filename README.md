@@ -98,9 +98,10 @@ far, and change the reading by tens of points.
   nothing. If the working ones all have the same share of their light, the ring reads that share.
 - Proved of the stray light: it's set against the whole ring's light, including what its dead pixels
   were due. So they don't change the figure for an evenly lit ring, given the same light off it.
-- Proved of the completeness: a gap would still be a gap whatever the dead pixels had read. An unlit
-  sector is missing, and left out, if it has a dead pixel or one that *glows* (has three photons or
-  more) beside a dead one.
+- Proved of the completeness: a gap would still be a gap whatever the dead pixels had read. A sector
+  is a gap if more than half of all the light that it was due falls past the camera's edge. Any other
+  unlit sector is missing, and left out, if it has a dead pixel or one that *glows* (has three photons
+  or more) beside a dead one.
 - Proved of the question mark: a ring gets one exactly when it's seen to be broken, its completeness
   is 90% or more, and under 90% of all its sectors are lit. It's *seen to be broken* if it has a gap,
   or an unlit sector whose working pixels were due most of its light, and don't glow beside a dead one.
@@ -213,10 +214,13 @@ within half a point of zero.
 
 - Judging goes on under a warning while the run can't be saved, by limits too. Stopping would lock
   out anyone whose storage is full or turned off.
-- An unlit sector with a dead pixel is never a gap, since that pixel might have been the lit one.
-  This flatters broken rings. Beside the same light on a camera with no dead pixels, 800 arcs read 3
-  points more complete on average, and 26 at worst. 46 of them meet the advice, where 12 would. The
-  question mark takes the check mark from all but 5 of the 46, which would have passed anyway.
+- An unlit sector with a dead pixel isn't a gap, unless the edge cuts it off, since that pixel might
+  have been the lit one. This flatters broken rings. Beside the same light on a camera with no dead
+  pixels, 800 arcs read 3 points more complete on average, and 26 at worst. 46 of them meet the
+  advice, where 12 would. The question mark takes the check mark from all but 5 of the 46, which
+  would have passed anyway.
+- The question mark doesn't catch every arc. Dead pixels can hide a whole break, and then there's
+  none. Seed 236's night 2, flash 5 is an arc that shows 100% and passes the starting limits.
 - A dim ring stays a little thinner than a bright one, since cleaning is the same for every flash.
 - Limits that can't be saved still apply until a reload, and their tab says so. Saved limits that
   can't be read go back to the starting ones.
@@ -226,7 +230,9 @@ within half a point of zero.
   points. It's settled at two points. A night has 20 flashes, so bad verdicts can leave it unsettled.
 - The keys judge the flash even if it's scrolled out of sight, unless the focus is in the field guide,
   the logbook or the Limits tab.
-- Light that falls past the camera's edge is lost, so a ring that's cut off there is incomplete.
+- Light that falls past the camera's edge is lost. A sector that loses more than half of all that it
+  was due is a gap, even if it has a lit or a dead pixel, so it has no bar and isn't part of the usual
+  brightness. A ring that only grazes the edge can still be complete.
 - Stray light that lands on a dead pixel isn't known, and nothing is guessed for it. Of 400
   showers on a ring, 196 meet the advice, where 171 would with no dead pixels. All but one of the
   196 still show a bar that's twice the usual height.

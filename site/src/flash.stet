@@ -171,6 +171,7 @@ pub proof fn dead_pixels_make_no_gap(fitted: Circle, image: Image, mended: Image
     quality.sector(quality.by_sector(real)[index]) == :gap
   }
 
+  quality.stays_cut_off(seen, real, index)
   prove every sample in real { seen.any(it => it.cell == sample.cell) }
   prove every sample in seen {
     if not sample.is_kept and sample.reading != :dead and not sample.glows_beside_dead {

@@ -167,6 +167,11 @@ test "an arc whose whole break is in missing sectors is in doubt" {
   expect arc.findings.cause == :arc and arc.completeness == 100 and arc.doubt == 87
 }
 
+test "dead pixels can hide an arc's whole break, with no question mark" {
+  arc = observe(236, FlashId { night: 2, number: 5 })
+  expect arc.findings.cause == :arc and arc.completeness == 100 and arc.doubt is none
+}
+
 test "a flash is the same whenever it's made" (seed: Seed, id: FlashId) {
   flash = observe(seed, id)
   expect flash == observe(seed, id)

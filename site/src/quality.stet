@@ -13,7 +13,7 @@ pub const most_stray_light = 5
 // One stretch of a ring. It's `missing` if dead pixels make it impossible to say.
 pub type Sector = lit | gap | missing
 
-// What the pixels of one sector show.
+// What the pixels of one sector show. It's a gap if the camera's edge cuts off most of its light.
 pub fn sector(samples: [Sample]) -> Sector {
   spec past_edge = samples.sum(it => if it.is_past_edge { it.expected } else { 0 })
   spec is_cut_off = 2 * past_edge > samples.sum(it => it.expected)
@@ -22,8 +22,34 @@ pub fn sector(samples: [Sample]) -> Sector {
     == (is_cut_off
       or samples.all(it => not it.is_kept and it.reading != :dead and not it.glows_beside_dead))
 
+  if is_mostly_past_edge(samples) { return :gap }
   if samples.any(sample => sample.is_kept) { return :lit }
   if samples.any(sample => sample.is_dead() or sample.glows_beside_dead) { :missing } else { :gap }
+}
+
+// That light is known to be lost, whatever the sector's other pixels saw or might have seen.
+fn is_mostly_past_edge(samples: [Sample]) -> Bool {
+  2 * samples.filter(it => it.is_past_edge).sum(it => it.expected) > samples.sum(it => it.expected)
+}
+
+// Whether a sector is cut off goes by where its pixels are, and not by what they read.
+pub proof fn stays_cut_off(seen: [Sample], real: [Sample], index: Int) {
+  require seen.size == real.size
+  require every at, sample in seen {
+    real[at].sector == sample.sector
+      and real[at].expected == sample.expected
+      and (real[at].is_past_edge or not sample.is_past_edge)
+  }
+
+  spec one = seen.filter(it => it.sector == index)
+  spec other = real.filter(it => it.sector == index)
+  claim one.sum(it => it.expected) == other.sum(it => it.expected)
+  claim one.sum(it => if it.is_past_edge { it.expected } else { 0 })
+    <= other.sum(it => if it.is_past_edge { it.expected } else { 0 })
+
+  if seen.size > 0 {
+    stays_cut_off(seen[..seen.size - 1], real[..real.size - 1], index)
+  }
 }
 
 // What a lit sector reads by itself. If dead pixels were due most of its light, those that are left

@@ -75,7 +75,7 @@ test "a ring that's cut off by the edge has gaps there, fails the limits, and re
   tab.click("Accept")
   expect text_of(tab, ".reading") == "68.0%"
   expect text_of(tab, ".camera hgroup p").ends_with("747 photons caught, of 1,098 due")
-  expect tab.has_text(css(".disputes tbody"), "Night 3, flash 4 Accepted, but fails 83%")
+  expect text_of(tab, ".disputes tbody tr").contains("Night 3, flash 4 Accepted, but fails 83%")
 }
 
 test "gaps at the edge put a ring with a missing sector in doubt" {
@@ -87,5 +87,5 @@ test "gaps at the edge put a ring with a missing sector in doubt" {
   expect text_of(tab, ".gauge.doubtful") == "Completeness 91% May be as low as 87%"
   tab.click("Accept")
   expect text_of(tab, ".reading") == "64.6%"
-  expect tab.has_text(css(".disputes tbody"), "Night 1, flash 3 Accepted, but fails 91%?")
+  expect text_of(tab, ".disputes tbody tr").contains("Night 1, flash 3 Accepted, but fails 91%?")
 }
