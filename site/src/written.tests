@@ -1,6 +1,7 @@
 // Logbooks with readings that a test chooses.
 import json
 import ./flash
+import ./limits { Figures }
 import ./logbook { Entry, Logbook, Verdict }
 import ./ring { Permille }
 import ./run { FlashId, Night }
@@ -50,4 +51,19 @@ pub fn judged_book(count: Size, verdict: Verdict) -> Logbook {
   for id in run.flashes()[..count] { _ = book.judge(flash.observe(seed, id), verdict) }
 
   book
+}
+
+// What an earlier version saved, if it gave the run's first flashes these figures and rejected them.
+pub fn earlier_save(shown: [Figures]) -> Text {
+  entries = List.filled_by(shown.size, index => {
+    id = run.flashes()[index]
+    findings = flash.observe(seed, id).unseal()
+    figures = shown[index]
+    `{"id":` + json.encode(id) + `,"verdict":"rejected",`
+      + "\"completeness\":{figures.completeness},\"stray_light\":{figures.stray_light},"
+      + "\"efficiency\":{findings.efficiency},\"cause\":{json.encode(findings.cause)},"
+      + "\"figures\":{json.encode(figures)}}"
+  })
+
+  "\{\"seed\":{seed},\"entries\":[{entries.join(",")}]}"
 }

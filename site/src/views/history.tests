@@ -1,9 +1,10 @@
 import test_tabs { css, role, wait }
+import ../limits { Figures }
 import ../visits {
-  ask_rest, heading, open_limits, open_rejected, open_saved, open_with, ring_line_of, text_of,
-  work_through,
+  ask_rest, heading, open_limits, open_rejected, open_saved, open_with, ring_line_of, set_limit,
+  text_of, work_through,
 }
-import ../written { accepted, rejected }
+import ../written { accepted, earlier_save, rejected }
 
 with test_tabs
 
@@ -122,4 +123,31 @@ test "a run that was saved before there were photons keeps its verdicts, and has
   expect tab.texts(css(".history tbody tr")).count(it => it.contains("Rejected By hand")) == 6
   expect ring_line_of(tab, "Night 1, flash 6") == sixth_line
   expect tab.stored(:unsent, "logbook") == old_save
+}
+
+test "a run that was saved before the edge made gaps goes by the new figures everywhere" {
+  var shown = run.flashes()[..80].map(id => limits.figures_of(flash.observe(written.seed, id)))
+  shown[78] = Figures { completeness: 83, stray_light: 0, tallest_bar: 16, has_doubt: false }
+  saved = earlier_save(shown)
+  tab = open_saved(saved)
+  tab.click(role(:tab, "Logbook"))
+  tab.type("Rows per page", "100")
+  rows = tab.texts(css(".history tbody tr")).reversed()
+  expect rows.size == 80 and rows.all(it => it.contains("Rejected By hand"))
+  expect rows[78].starts_with("Night 4, flash 19 79 Rejected By hand 75%")
+  expect rows[0].starts_with("Night 1, flash 1 1 Rejected By hand 75%")
+  expect rows[2].starts_with("Night 1, flash 3 3 Rejected By hand 100%")
+  tab.click(role(:button, "Night 4, flash 19"))
+  expect text_of(tab, "dialog .gauge strong") == "75% | 0%"
+  tab.click("Close")
+
+  // The trial lists the rejected flashes that pass.
+  _ = open_limits(tab)
+  tab.type("Rows per page", "100")
+  for least in [75, 80] {
+    set_limit(tab, "Least completeness", "{least}")
+    expect tab.texts(css(".disputes .link")).has("Night 4, flash 19") == (least == 75)
+  }
+
+  expect tab.stored(:unsent, "logbook") == saved
 }
