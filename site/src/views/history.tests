@@ -151,3 +151,23 @@ test "a run that was saved before the edge made gaps goes by the new figures eve
 
   expect tab.stored(:unsent, "logbook") == saved
 }
+
+type Earlier = List<Figures> where 1 <= it.size <= 3
+
+test "a flash has one set of figures, whatever an earlier version saved" (shown: Earlier) {
+  set_time_limit(120s)
+  tab = open_saved(earlier_save(shown))
+  tab.click(role(:tab, "Logbook"))
+  name = "Night 1, flash {shown.size}"
+  row = tab.texts(css(".history tbody tr"))[0]
+  tab.click(role(:button, name))
+  gauges = tab.texts(css("dialog .gauge strong")).join(" ")
+  expect row.starts_with("{name} {shown.size} Rejected By hand {gauges} ")
+  tab.click("Close")
+
+  // Of these flashes, only the third passes the starting limits.
+  expect text_of(open_limits(tab), ".disputes tbody tr")
+      .contains("{name} Rejected, but passes {gauges} 1.7×")
+    == (shown.size == 3)
+  expect tab.texts(css(".counts dd"))[0] == "{shown.size / 3} of {shown.size}"
+}
