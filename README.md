@@ -69,6 +69,8 @@ the same.
   the run, nothing happens.
 - The logbook says whether each verdict was by hand or by limits, and an old save's are all by hand.
   The results give the limits that judged, and score hand and limits separately.
+- A run that an earlier version saved keeps its verdicts, even those by limits. Its rows, its opened
+  flashes and its trial all go by today's figures, so the trial may dispute what those limits decided.
 
 ## On paper, and in high contrast
 
@@ -187,8 +189,11 @@ lasts as long as a slow disk needs.
   and each night's estimate and dots follow from that sample and the limits. That it's given the
   real efficiency only once the run is over is only tested.
 - Proved: a night with fewer than three passing rings has no estimate and no dots in the trial.
-- Proved: a verdict is logged with the figures that its flash shows, and the trial goes by those. An
-  old save has none, so its flashes are made again, which takes about a third of a second for 200.
+- Proved: a verdict is logged with the figures that its flash shows, and the trial goes by those. If
+  they were saved under an earlier edition of the rules, it goes by the flash itself. Making 200
+  flashes again takes about a third of a second.
+- Only tested: that the edition goes up when the figures change, and that the logbook's rows show the
+  trial's figures.
 - Checked by the compiler: the limits' boxes can't judge a flash, or end or replace the run. That the
   save, the main chart and the queue stay just as they were is also tested.
 

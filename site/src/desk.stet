@@ -55,7 +55,8 @@ pub live mirrors = truth.revealed(@book)
 pub live own_limits = @saved_limits.value
 pub live are_limits_unsaved = @saved_limits.has_failed
 
-live sample = trial.sample(@book)
+// The logbook's rows and the trial both take their figures from this.
+pub live sample = trial.sample(@book)
 pub live tried = trial.of(@sample, @own_limits, @mirrors)
 
 // A save that's damaged after it was read costs nothing, since this tab still has the run.

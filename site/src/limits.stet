@@ -28,6 +28,9 @@ pub data Figures is Json {
   has_doubt: Bool,
 }
 
+// Raise this whenever a flash's figures change, so that those in older saves are worked out again.
+pub const edition = 1
+
 pub fn figures_of(flash: Flash) -> Figures {
   claim (result.completeness, result.stray_light) == (flash.completeness, flash.stray_light)
   claim result.tallest_bar == flash.tallest_bar and result.has_doubt == (flash.doubt is not none)

@@ -14,17 +14,27 @@ pub const least_sample = 20
 pub type Verdict = accepted | rejected
 pub Verdict is Json
 
-pub data Entry is Json {
-  id: FlashId,
-  verdict: Verdict,
+// The figures are private, since those from an earlier version may not be what the flash shows now.
+pub type Entry {
+  pub readonly id: FlashId,
+  pub readonly verdict: Verdict,
+  // An earlier version can't read a verdict without these two.
   completeness: Percent,
   stray_light: Percent,
-  efficiency: Permille,
-  cause: Cause,
-  // Keeping these spares the trial from making the flash again. An earlier version saved none.
+  pub readonly efficiency: Permille,
+  pub readonly cause: Cause,
+  // Keeping these spares the logbook and the trial from making the flash again.
   figures: Figures? = none,
+  edition: Int = 0,
   // The limits that gave the verdict. It's none for one that was given by hand.
-  by_limits: Limits? = none,
+  pub readonly by_limits: Limits? = none,
+}
+
+pub Entry is Json
+
+// This is none unless they were saved under today's rules.
+pub fn Entry.saved_figures(self) -> Figures? {
+  if @edition == limits.edition { @figures } else { none }
 }
 
 pub fn Entry.is_good_call(self) -> Bool { (@verdict == :accepted) == (@cause == :whole) }
@@ -78,7 +88,7 @@ pub fn Logbook.judge(edit self, flash: Flash, verdict: Verdict) -> Bool {
       and entry.verdict == verdict
       and (entry.completeness, entry.stray_light) == (flash.completeness, flash.stray_light)
       and (entry.efficiency, entry.cause) == (flash.unseal().efficiency, flash.unseal().cause)
-      and entry.figures == limits.figures_of(flash)
+      and entry.saved_figures() == limits.figures_of(flash)
       and entry.by_limits is none
   }
 
@@ -104,6 +114,7 @@ fn entry_for(flash: Flash, verdict: Verdict, by_limits: Limits?) -> Entry {
     efficiency: findings.efficiency,
     cause: findings.cause,
     figures: limits.figures_of(flash),
+    edition: limits.edition,
     by_limits,
   }
 }
@@ -149,7 +160,7 @@ pub fn Logbook.judge_rest(edit self, chosen: Limits) -> Bool {
     spec seen = flash.observe(@seed, entry.id)
     entry.by_limits == chosen
       and (entry.verdict == :accepted) == chosen.passes(limits.figures_of(seen))
-      and entry.figures == limits.figures_of(seen)
+      and entry.saved_figures() == limits.figures_of(seen)
       and (entry.completeness, entry.stray_light) == (seen.completeness, seen.stray_light)
       and (entry.efficiency, entry.cause) == (seen.unseal().efficiency, seen.unseal().cause)
   }

@@ -9,19 +9,19 @@ import ./run { Mirrors, Night }
 // A flash from the logbook, with the figures that it shows.
 pub data Judged { entry: Entry, figures: Figures }
 
-// A verdict from an earlier version has no figures, so its flash is made again. That's slow, and so
-// it's kept apart from trying each set of limits.
+// A verdict from an earlier version has no figures to trust, so its flash is made again. That's
+// slow, and so it's kept apart from trying each set of limits.
 pub fn sample(book: Logbook) -> List<Judged> {
   claim result.size == book.entries.size
   claim every index, entry in book.entries {
     result[index].entry == entry
       and result[index].figures
-        == (entry.figures else limits.figures_of(flash.observe(book.seed, entry.id)))
+        == (entry.saved_figures() else limits.figures_of(flash.observe(book.seed, entry.id)))
   }
 
   book.entries.map(entry => Judged {
     entry,
-    figures: entry.figures else limits.figures_of(flash.observe(book.seed, entry.id)),
+    figures: entry.saved_figures() else limits.figures_of(flash.observe(book.seed, entry.id)),
   })
 }
 

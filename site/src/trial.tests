@@ -1,3 +1,4 @@
+import json
 import ./estimate { Estimate }
 import ./limits { starting }
 import ./written { judged_book, logbook_of, rejected }
@@ -34,7 +35,40 @@ test "lowering the tallest bar drops a shower, and then a good ring" {
 test "an old save's flashes are tried by the figures that they show, and not by its own" {
   // These rows all say 100% and 0%, and have no tallest bar or question mark.
   old_book = logbook_of(rejected(1, 20) + rejected(2, 20))
-  expect old_book.entries.all(it => it.figures is none)
+  expect old_book.entries.all(it => it.saved_figures() is none)
   expect sample(old_book).map(it => it.figures)
     == sample(judged_book(40, :rejected)).map(it => it.figures)
+}
+
+test "a verdict that limits gave under earlier rules stands, though the trial now disputes it" {
+  var book = judged_book(20, :rejected)
+  expect book.judge_rest(Limits { ..starting, least_completeness: 75 })
+
+  // As it was saved then, night 4, flash 19 was 83% complete, and the limits asked for 80%.
+  text = json.encode(book)
+    .replace("\"edition\":{limits.edition},", "")
+    .replace(`"completeness":75`, `"completeness":83`)
+    .replace(`"least_completeness":75`, `"least_completeness":80`)
+  earlier = json.try_decode<Logbook>(text) else panic("it can't be read")
+  expect earlier.entries.map(it => it.verdict) == book.entries.map(it => it.verdict)
+  expect earlier.entries[78].verdict == :accepted and earlier.entries[78].by_limits is not none
+  disputed = tried_on(earlier, Limits { ..starting, least_completeness: 80 }).disputed
+  expect disputed.any(it => it.entry == earlier.entries[78] and it.figures.completeness == 75)
+}
+
+// If this fails because the figures were meant to change, raise limits.edition along with these
+// sums.
+test "the figures change only with their edition" {
+  shown = [u32(7), 820, 937].flat_map(seed => {
+    run.flashes().map(id => limits.figures_of(flash.observe(seed, id)))
+  })
+
+  sums = [
+    shown.sum(it => it.completeness),
+    shown.sum(it => it.stray_light),
+    shown.sum(it => it.tallest_bar else 0),
+    shown.count(it => it.has_doubt),
+  ]
+
+  expect (limits.edition, sums) == (1, [56496, 2774, 9552, 5])
 }

@@ -1,10 +1,11 @@
 // Logbooks with readings that a test chooses.
-import json
+import json { Json }
 import ./flash
 import ./limits { Figures }
-import ./logbook { Entry, Logbook, Verdict }
+import ./logbook { Logbook, Verdict }
 import ./ring { Permille }
 import ./run { FlashId, Night }
+import ./sky { Cause }
 
 pub const seed = 7
 
@@ -23,22 +24,29 @@ pub fn steady_nights() -> List<Line> {
   run.nights().flat_map(night => accepted(night, [800, 800, 800]))
 }
 
+// A verdict as an earlier version saved it.
+data Saved is Json {
+  id: FlashId,
+  verdict: Verdict,
+  completeness: Int = 100,
+  stray_light: Int = 0,
+  efficiency: Permille,
+  cause: Cause = :whole,
+  figures: Figures? = none,
+}
+
+fn save_of(entries: List<Saved>) -> Text { "\{\"seed\":{seed},\"entries\":{json.encode(entries)}}" }
+
 // Each night's lines become its flashes in order, up to the twenty that it has.
 pub fn logbook_text(lines: [Line]) -> Text {
-  var entries = List<Entry>()
+  var entries = List<Saved>()
   for line in lines {
     number = run.FlashNumber.of(entries.count(it => it.id.night == line.night) + 1) else continue
-    entries.push(Entry {
-      id: FlashId { night: line.night, number },
-      verdict: line.verdict,
-      completeness: 100,
-      stray_light: 0,
-      efficiency: line.efficiency,
-      cause: :whole,
-    })
+    id = FlashId { night: line.night, number }
+    entries.push(Saved { id, verdict: line.verdict, efficiency: line.efficiency })
   }
 
-  "\{\"seed\":{seed},\"entries\":{json.encode(entries)}}"
+  save_of(entries)
 }
 
 pub fn logbook_of(lines: [Line]) -> Logbook {
@@ -53,17 +61,21 @@ pub fn judged_book(count: Size, verdict: Verdict) -> Logbook {
   book
 }
 
-// What an earlier version saved, if it gave the run's first flashes these figures and rejected them.
+// What an earlier version saved, if it gave the run's first flashes these figures and rejected
+// them.
 pub fn earlier_save(shown: [Figures]) -> Text {
-  entries = List.filled_by(shown.size, index => {
+  save_of(List.filled_by(shown.size, index => {
     id = run.flashes()[index]
     findings = flash.observe(seed, id).unseal()
     figures = shown[index]
-    `{"id":` + json.encode(id) + `,"verdict":"rejected",`
-      + "\"completeness\":{figures.completeness},\"stray_light\":{figures.stray_light},"
-      + "\"efficiency\":{findings.efficiency},\"cause\":{json.encode(findings.cause)},"
-      + "\"figures\":{json.encode(figures)}}"
-  })
-
-  "\{\"seed\":{seed},\"entries\":[{entries.join(",")}]}"
+    Saved {
+      id,
+      verdict: :rejected,
+      completeness: figures.completeness,
+      stray_light: figures.stray_light,
+      efficiency: findings.efficiency,
+      cause: findings.cause,
+      figures,
+    }
+  }))
 }

@@ -4,8 +4,8 @@ import extra/data_table
 import widgets/dialog
 import ../desk
 import ../flash
-import ../logbook { Entry }
 import ../run { FlashId, FlashNumber, Night }
+import ../trial { Judged }
 import ../wording
 import ./measures { Measures }
 import ./outcome { Outcome }
@@ -29,7 +29,8 @@ Row is fields.Fields
 
 fn Row.id(self) -> FlashId { FlashId { night: @night, number: @number } }
 
-fn row_of(order: Int, entry: Entry) -> Row {
+fn row_of(order: Int, judged: Judged) -> Row {
+  Judged { entry, figures } = judged
   Row {
     name: wording.flash_name(entry.id),
     order,
@@ -37,8 +38,8 @@ fn row_of(order: Int, entry: Entry) -> Row {
     number: entry.id.number,
     verdict: wording.verdict(entry.verdict),
     judged: if entry.by_limits is none { "By hand" } else { "By limits" },
-    completeness: entry.completeness,
-    stray_light: entry.stray_light,
+    completeness: figures.completeness,
+    stray_light: figures.stray_light,
     efficiency: entry.efficiency,
     cause: wording.cause_name(entry.cause),
     call: if entry.is_good_call() { "Good call" } else { "Mistake" },
@@ -48,8 +49,7 @@ fn row_of(order: Int, entry: Entry) -> Row {
 pub view History() {
   var opened: FlashId? = none
 
-  live entries = desk.book.entries
-  live rows = List.filled_by(@entries.size, index => row_of(index + 1, @entries[index]))
+  live rows = List.filled_by(desk.sample.size, index => row_of(index + 1, desk.sample[index]))
   live columns = [
     data_table.column("name", "Flash"),
     data_table.column("order", "Order"),
