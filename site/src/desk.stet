@@ -55,8 +55,12 @@ pub live mirrors = truth.revealed(@book)
 pub live own_limits = @saved_limits.value
 pub live are_limits_unsaved = @saved_limits.has_failed
 
+// A new verdict leaves these two as they were, so it doesn't make an old save's flashes again.
+live outdated = trial.outdated(@book)
+live remade = trial.Remade(@seed, @outdated)
+
 // The logbook's rows and the trial both take their figures from this.
-pub live sample = trial.sample(@book)
+pub live sample = trial.sample(@book, remade: @remade)
 pub live tried = trial.of(@sample, @own_limits, @mirrors)
 
 // A save that's damaged after it was read costs nothing, since this tab still has the run.

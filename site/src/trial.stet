@@ -4,14 +4,29 @@ import ./flash
 import ./limits { Figures, Limits }
 import ./logbook { Entry, Logbook }
 import ./plot { Column }
-import ./run { Mirrors, Night }
+import ./run { FlashId, Mirrors, Night, Seed }
 
 // A flash from the logbook, with the figures that it shows.
 pub data Judged { entry: Entry, figures: Figures }
 
-// A verdict from an earlier version has no figures to trust, so its flash is made again. That's
-// slow, and so it's kept apart from trying each set of limits.
-pub fn sample(book: Logbook) -> List<Judged> {
+// The verdicts from earlier versions, which have no figures to trust.
+pub fn outdated(book: Logbook) -> List<FlashId> {
+  book.entries.filter(entry => entry.saved_figures() is none).map(entry => entry.id)
+}
+
+// The figures of flashes that have been made again. That's slow, so they're kept from one verdict
+// to the next.
+pub type Remade { figures: Map<(Seed, FlashId), Figures> }
+  claim every source, found in @figures {
+    found == limits.figures_of(flash.observe(source.0, source.1))
+  }
+
+pub fn Remade.new(seed: Seed, ids: [FlashId]) -> Remade {
+  Remade { figures: Map.of(ids, id => ((seed, id), limits.figures_of(flash.observe(seed, id)))) }
+}
+
+// `remade` only saves time, and makes no difference to the answer.
+pub fn sample(book: Logbook, remade: Remade = Remade(0, [])) -> List<Judged> {
   claim result.size == book.entries.size
   claim every index, entry in book.entries {
     result[index].entry == entry
@@ -21,7 +36,9 @@ pub fn sample(book: Logbook) -> List<Judged> {
 
   book.entries.map(entry => Judged {
     entry,
-    figures: entry.saved_figures() else limits.figures_of(flash.observe(book.seed, entry.id)),
+    figures: entry.saved_figures()
+      else remade.figures.get((book.seed, entry.id))
+      else limits.figures_of(flash.observe(book.seed, entry.id)),
   })
 }
 
