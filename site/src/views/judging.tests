@@ -1,5 +1,5 @@
 import test_tabs { css, open_tab, role, wait }
-import ../visits { heading, open_with, text_of, work_through }
+import ../visits { heading, open_seed, open_with, text_of, work_through }
 import ../written { accepted, rejected, steady_nights }
 
 with test_tabs
@@ -79,6 +79,27 @@ test "accepting a bad ring says what was wrong with it" {
   tab.click("Accept")
   expect text_of(tab, ".cause.mistaken")
     == "That was a bad ring. Part of the ring fell past the camera's edge. That reads too dim."
+}
+
+test "two muons get the same words whether they read dim or bright, and a phone shows them all" {
+  set_time_limit(120s)
+  (seed, before, name, reading) = each(
+    (50, List.filled(3, "Accept") + List.filled(4, "Reject"), "Night 2, flash 5", "66.6%"),
+    (7, List.filled(8, "Reject"), "Night 1, flash 9", "107.9%"),
+  )
+
+  tab = open_seed(seed)
+  tab.resize(360, 740)
+  work_through(tab, before)
+  tab.click("Reject")
+  wait(1s)
+  expect heading(tab) == name and text_of(tab, ".reading") == reading
+  expect text_of(tab, ".cause")
+    == "Good call. Two muons' rings cross. That usually reads too bright, but can read too dim."
+
+  words = tab.bounding_box(css(".cause"))
+  expect not tab.overflows_horizontally(css("html, .outcome, .cause"))
+  expect words.y >= 0.0 and words.y + words.height <= tab.bounding_box(css(".verdicts")).y
 }
 
 test "double clicks judge one flash, and skip none" {
