@@ -1,4 +1,5 @@
 import test_tabs { css }
+import ../run
 import ../visits { open_with, text_of }
 
 test "the guide opens first, and says to accept only the whole ring" with test_tabs {
@@ -16,4 +17,19 @@ test "the guide explains the limits" with test_tabs {
 test "the guide explains a ring's photons" with test_tabs {
   why = open_with([]).texts(css(".background section"))[0]
   expect why.starts_with("Why rings?") and why.contains("caught divided by due is its reading")
+}
+
+test "words that say which way a kind of flash errs allow for every flash of that kind" {
+  set_time_limit(120s)
+  for seed in u32(1)..=20 {
+    for id in run.flashes() {
+      findings = flash.observe(seed, id).unseal()
+      is_dim = findings.efficiency < run.mirrors(seed).efficiency(id.night)
+      for words in [wording.cause_story(findings.cause), signs(findings.cause)] {
+        if words.contains("too dim") or words.contains("too bright") {
+          expect words.contains(if is_dim { "too dim" } else { "too bright" })
+        }
+      }
+    }
+  }
 }
