@@ -92,7 +92,8 @@ state, hands that code the right run and limits; what the page draws; and what t
 
 These proofs take the fitted circle as given, and its 24 equal parts are the ring's *sectors*. It's
 only tested that dead pixels hardly move the circle of a single ring. With two muons they can move it
-far, and change the reading by tens of points.
+far, and change the reading by tens of points. Such a flash usually reads too bright, but can read
+too dim.
 - Proved of cleaning: it looks past dead pixels. A working pixel is kept exactly when it has a
   partner, the nearest working pixel in one of six directions, such that one of the two has at least
   six photons and the other at least three.

@@ -58,7 +58,7 @@ pub table cause_story(cause: Cause) -> Str {
   :clipped       => "Part of the ring fell past the camera's edge. That reads too dim."
   :shower_beside => "A shower of other particles came too, and its light may reach the ring."
   :shower_on_top => "A shower landed on the ring and passed for its light. That reads too bright."
-  :pair          => "Two muons' rings cross, and their light adds up. That reads too bright."
+  :pair          => "Two muons' rings cross. That usually reads too bright, but can read too dim."
 }
 
 pub fn call(entry: Entry) -> Str {

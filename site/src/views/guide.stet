@@ -12,7 +12,7 @@ table signs(cause: Cause) -> Str {
   :clipped       => "The circle runs off the camera, and takes some light with it. It would read too dim."
   :shower_beside => "A bright patch lies off the ring, and you can't tell how much of it spills over."
   :shower_on_top => "The figures can look fine. Watch for a sharp bump in the light around the ring."
-  :pair          => "A second ring crosses the first, and lends it light. It would read too bright."
+  :pair          => "A second ring crosses the first. That usually reads too bright, but can read too dim."
 }
 
 pub view Guide() {

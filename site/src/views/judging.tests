@@ -97,6 +97,9 @@ test "two muons get the same words whether they read dim or bright, and a phone 
   expect text_of(tab, ".cause")
     == "Good call. Two muons' rings cross. That usually reads too bright, but can read too dim."
 
+  // The buttons stay at the foot of the screen, so the last line may take a little scrolling.
+  tab.scroll_by(css(".reading"), 0.0, 60.0)
+  wait(1s)
   words = tab.bounding_box(css(".cause"))
   expect not tab.overflows_horizontally(css("html, .outcome, .cause"))
   expect words.y >= 0.0 and words.y + words.height <= tab.bounding_box(css(".verdicts")).y
