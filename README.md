@@ -150,7 +150,7 @@ too dim.
 
 After a crash, the browser takes a moment to put the latest save back. Until it has, the page says
 "Opening your run…", shows no flash or button, and ignores keys. That isn't a fixed wait, so it
-lasts as long as a slow disk needs.
+lasts as long as a slow disk needs. If it has to move the first version's logbook, it then reloads once.
 - Proved: the page writes to storage only after the desk says that it has the latest save, or, to
   move an earlier version's logbook, after the browser has answered the desk's read.
 - Only tested: that the desk says so only after that answer, and that the answer comes after the
@@ -256,6 +256,9 @@ It's all in site/src, with each file's tests beside it.
 | plot, report, outlines, wording | Work out what's shown |
 | desk | Holds the page's state, and saves it |
 | app, views/ | Draw the page |
+
+The scripts in test/ drive the built page in Chromium, for what a page test can't do: crashes, paper
+and forced colors. chromium.py, eye.py and paper.py are their helpers.
 
 It uses Stet's look, icons, data table, dialogs, tabs, tooltips and shortcuts. It leaves out
 extra/zoomable, since a ring is judged whole and every pixel is already visible, and toasts, since

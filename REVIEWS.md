@@ -1,5 +1,7 @@
 # Reviews
 
+The bugs in both of these reviews have since been mended.
+
 ## 2027-01-09, of 9cd9f58
 
 A second look at the same code, where the review below didn't go. Five bugs, of which only the first
