@@ -81,6 +81,7 @@ with new_profile() as profile, Browser(profile) as browser:
         assert disk.run(HOLD_DISK) > 0
         tab.visit("/")
         tab.wait_for("h1", "Good Ring or Bad")
+        assert tab.text_of("main") == "Opening your run…" and tab.text_of("button") is None
 
         # No short wait would outlast this.
         deadline = time.monotonic() + 2

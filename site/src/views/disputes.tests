@@ -24,6 +24,19 @@ test "the list follows the limits" {
   }
 }
 
+test "the list starts in order of flash, and sorts by the tallest bar both ways" {
+  tab = open_limits(open_rejected(20))
+  expect tab.texts(css(".disputes .link"))[0] == "Night 1, flash 3"
+  bars = css(".disputes tbody td:nth-child(5)")
+  tab.click(css("th button", text: "Tallest bar"))
+  names = tab.texts(css(".disputes .link"))
+  expect names.size == 13 and names[0] == "Night 1, flash 10" and tab.texts(bars)[0] == "1.3×"
+  tab.click(css("th button", text: "Tallest bar"))
+  expect tab.texts(css(".disputes .link"))[..3]
+    == ["Night 1, flash 16", "Night 1, flash 11", "Night 1, flash 5"]
+  expect tab.texts(bars)[..3] == ["2.4×", "2.0×", "1.8×"]
+}
+
 test "a ring with a question mark is listed with it" {
   tab = open_limits(open_rejected(40))
   tab.click("Leave out rings with a question mark")

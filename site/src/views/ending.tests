@@ -43,6 +43,27 @@ test "the results count each kind of mistake" {
   expect tab.is_visible("No night had enough accepted rings for an estimate.")
 }
 
+test "bad rings can put a night above 100%, where the mirrors are said to have lost nothing" {
+  tab = open_with([])
+  for number in 1..=16 {
+    work_through(tab, [if number is 7 | 9 | 16 { "Accept" } else { "Reject" }])
+  }
+
+  finish(tab)
+  expect tab.texts(css(".figure"))[0] == "104.5 ±5.2"
+  expect text_of(tab, ".tick") == "60% | 70% | 80% | 90% | 100% | 110%"
+  expect text_of(tab, ".loss p")
+    .ends_with("the mirrors lost 0.0% of the light. They really lost 16.3%.")
+  expect tab.texts(css(".scores dd"))[..2] == ["20.8 points", "3 of 16"]
+}
+
+test "the question about finishing counts the nights that are settled" {
+  tab = open_with([])
+  work_through(tab, List.filled(2, "Reject") + List.filled(33, "Accept"))
+  tab.click("Finish the run")
+  expect text_of(tab, "dialog p").starts_with("You've settled 4 of 10 nights.")
+}
+
 test "the results score hand and limits apart, and keep the limits that judged" {
   tab = open_limits(open_rejected(20))
   ask_rest(tab, "2.0")

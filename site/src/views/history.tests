@@ -1,4 +1,5 @@
-import test_tabs { css, role, wait }
+import json
+import test_tabs { BrowserTab, css, role, wait }
 import ../limits { Figures }
 import ../visits {
   ask_rest, heading, open_limits, open_rejected, open_saved, open_with, ring_line_of, set_limit,
@@ -7,6 +8,12 @@ import ../visits {
 import ../written { accepted, earlier_save, rejected }
 
 with test_tabs
+
+fn filter_by(tab: BrowserTab, column: Str, choice: Str) {
+  tab.click(css(".history .row button", text: column))
+  tab.click(css("label, [role^=menuitem], [role=option]", showing: choice))
+  tab.press("escape")
+}
 
 test "the logbook lists judged flashes, newest first, and not the one that's waiting" {
   tab = open_with([])
@@ -27,6 +34,22 @@ test "the logbook sorts readings as numbers, and flashes by night" {
   expect text_of(tab, ".history .link") == "Night 3, flash 1 | Night 2, flash 1 | Night 10, flash 1"
   tab.click(css("th button", text: "Flash"))
   expect text_of(tab, ".history .link") == "Night 2, flash 1 | Night 3, flash 1 | Night 10, flash 1"
+}
+
+test "mistakes have a red badge, and the filters find them" {
+  tab = open_with([])
+  work_through(tab, ["Accept", "Reject", "Reject", "Accept", "Reject", "Reject"])
+  tab.click(role(:tab, "Logbook"))
+  expect tab.texts(css(".history .badge.danger")) == List.filled(3, "Mistake")
+  expect tab.texts(css(".history .badge:not(.danger)")) == List.filled(3, "Good call")
+  filter_by(tab, "Call", "Mistake")
+  expect text_of(tab, ".history .link") == "Night 1, flash 5 | Night 1, flash 3 | Night 1, flash 1"
+  filter_by(tab, "Verdict", "Rejected")
+  expect text_of(tab, ".history .link") == "Night 1, flash 5 | Night 1, flash 3"
+  tab.click(role(:button, "Night 1, flash 3"))
+  expect tab.is_visible("Its effect, as things stood when you judged it")
+  expect text_of(tab, "dialog .effect") == "Night 1 has 1 of the 3 rings that it needs."
+  expect text_of(tab, "dialog .cause b") == "That was a good ring."
 }
 
 test "an old flash opens with the effect that it had, and can't be judged again" {
@@ -55,8 +78,7 @@ test "the logbook shows and filters who judged, and an old save's verdicts are b
   tab.click(role(:button, "Night 2, flash 1"))
   expect tab.is_visible("Its effect, as things stood when your limits judged it")
   tab.click("Close")
-  tab.click(css(".history .row button", text: "Judged"))
-  tab.click(css("label, [role^=menuitem], [role=option]", showing: "By hand"))
+  filter_by(tab, "Judged", "By hand")
   expect tab.count(css(".history tbody tr")) == 20
   expect not tab.has_text(css(".history tbody"), "By limits")
 }
@@ -150,6 +172,28 @@ test "a run that was saved before the edge made gaps goes by the new figures eve
   }
 
   expect tab.stored(:unsent, "logbook") == saved
+}
+
+test "a new verdict is saved under today's edition, and leaves the old figures in the save" {
+  var shown = run.flashes()[..80].map(id => limits.figures_of(flash.observe(written.seed, id)))
+  shown[78] = Figures { completeness: 83, stray_light: 0, tallest_bar: 16, has_doubt: false }
+  tab = open_saved(earlier_save(shown))
+  tab.click("Accept")
+  tab.reload()
+  tab.click(role(:tab, "Logbook"))
+  tab.type("Rows per page", "100")
+  rows = tab.texts(css(".history tbody tr")).reversed()
+  expect rows.size == 81 and rows[78].starts_with("Night 4, flash 19 79 Rejected By hand 75%")
+  text = tab.stored(:unsent, "logbook") else ""
+  saved = json.parse(text)
+  cut_off = saved.at("entries").item(78)
+  expect cut_off.at("completeness").int() == 83
+  expect cut_off.at("figures").at("completeness").int() == 83
+  expect text.contains(
+    `{"id":{"night":5,"number":1},"verdict":"accepted","completeness":100,"stray_light":25,`
+      + `"efficiency":662,"cause":"shower_beside","figures":{"completeness":100,"stray_light":25,`
+      + `"tallest_bar":14,"has_doubt":false},"edition":1}`
+  )
 }
 
 type Earlier = List<Figures> where 1 <= it.size <= 3

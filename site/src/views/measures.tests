@@ -33,6 +33,20 @@ test "a flash with no stray light at all is marked as good" {
   expect tab.count(css(".gauge.poor")) == 0
 }
 
+test "stray light of 5% has a check mark, and 6% misses the advice" {
+  tab = open_with([])
+  work_through(tab, List.filled(15, "Reject"))
+  expect heading(tab) == "Night 1, flash 16" and tab.texts(css(".gauge strong"))[1] == "5%"
+  expect tab.count(css(".gauge.poor, .gauge.doubtful")) == 0
+  check_mark = tab.attribute(css(".accept path"), "d")
+  stray_mark = css(".gauge:nth-child(2) path:nth-of-type(1)")
+  expect check_mark is not none and tab.attribute(stray_mark, "d") == check_mark
+  work_through(tab, List.filled(10, "Reject"))
+  expect heading(tab) == "Night 2, flash 6"
+  expect text_of(tab, ".gauge.poor") == "Stray light 6% Good up to 5%"
+  expect tab.attribute(stray_mark, "d") != check_mark
+}
+
 test "an arc that passes only by its missing sectors is marked as in doubt" {
   // This flash has 20 lit sectors, 2 gaps and 2 missing, which is 20 of 22 or else 20 of 24.
   tab = open_with(run.nights()[..8].flat_map(night => rejected(night, 20)) + rejected(9, 7))

@@ -51,6 +51,18 @@ test "the rest can be judged from the twentieth verdict, after a question" {
   expect tab.texts(css(".counts dd"))[3] == "0.8 points"
 }
 
+test "limits can judge the one flash that's left" {
+  tab = open_limits(open_rejected(199))
+  expect text_of(tab, ".rest p") == "1 flash left to judge."
+  tab.click(button)
+  expect text_of(tab, "dialog h2") == "Judge the 1 flash left?"
+  tab.click("Judge the rest")
+  expect saved_counts(tab) == (199, 1, 1)
+  expect saved_book(tab).entries[199].id == FlashId { night: 10, number: 20 }
+  expect text_of(tab, ".by-hand dd") == "80 of 199 | 0 | 119"
+  expect text_of(tab, ".by-limits dd") == "1 of 1 | 0 | 0"
+}
+
 test "a finished run's rest can't be judged" {
   tab = open_limits(open_rejected(each(5, 20)))
   tab.click("Finish the run")

@@ -17,6 +17,7 @@ test "the trial follows each verdict and each limit, and leaves the main chart a
   tab = open_limits(open_with([]))
   expect text_of(tab, ".trial .badge") == "Trial" and counts(tab) == "0 of 0 | 0 | 0"
   expect tab.texts(css(".trial .key li"))[2..] == ["One passing ring", "A reading off the axis"]
+  expect tab.is_visible("A night will appear here once 3 of its judged rings pass.")
   work_through(tab, ["Reject", "Reject", "Reject", "Reject"])
 
   // The fifth flash is on the screen, and would give the night its estimate.

@@ -25,6 +25,13 @@ test "the limits outlast a reload and a new run, and other tabs follow them" {
   expect tab.stored_keys(:local).is_empty()
 }
 
+test "the limits are saved under the names that earlier versions read" {
+  tab = open_limits(open_with([]))
+  set_limit(tab, "Tallest bar", "2")
+  expect tab.stored(:unsent, "limits")
+    == `{"least_completeness":90,"most_stray_light":5,"tallest_bar":20,"leaves_out_doubtful":true}`
+}
+
 test "a value that a limit can't have is refused, and the last good one stands" {
   tab = open_limits(open_with([]))
   set_limit(tab, "Most stray light", "2")
