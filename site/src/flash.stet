@@ -2,7 +2,7 @@
 import ./camera { Cell, Image }
 import ./circle { Circle }
 import ./cleaning { Hit }
-import ./quality { Percent, Sector }
+import ./quality { Figures, Percent, Sector }
 import ./ring { Permille, Photons, Sample }
 import ./run { FlashId, Seed }
 import ./sky { Cause }
@@ -37,14 +37,12 @@ pub type Flash {
   pub readonly pixels: List<Pixel>,
   pub readonly circle: Circle,
   pub readonly stretches: List<Stretch>,
-  pub readonly completeness: Percent,
-  // How low the completeness could be, if it may have passed the advice only by dead pixels.
+  pub readonly figures: Figures,
+  // How low the completeness could be, if it has a question mark. A verdict doesn't save this.
   pub readonly doubt: Percent?,
-  pub readonly stray_light: Percent,
-  // The greatest strength of any stretch, in tenths. It's none if no stretch has a strength.
-  pub readonly tallest_bar: Int?,
   findings: Findings,
 }
+  claim @figures.has_doubt == (@doubt is not none)
 
 // This is the only way to a flash's findings.
 pub fn Flash.unseal(self) -> Findings { @findings }
@@ -85,11 +83,11 @@ fn analyze(seed: Seed, id: FlashId, cause: Cause, image: Image) -> Flash? {
       and identical(found, flash.circle)
       and ring.efficiency(along) == flash.findings.efficiency
       and ring.photons(along) == flash.findings.photons
-      and flash.stray_light
+      and flash.figures.stray_light
         == quality.stray_light(flash.circle, kept, along, flash.findings.efficiency)
       and flash.doubt == quality.doubt(quality.by_sector(along))
       and usual_efficiency(quality.by_sector(along)) is some(usual)
-      and flash.tallest_bar == quality.tallest_bar(quality.by_sector(along), usual)
+      and flash.figures.tallest_bar == quality.tallest_bar(quality.by_sector(along), usual)
       and flash.stretches.size == ring.sector_count
       and every index, stretch in flash.stretches {
         stretch.sector == quality.sector(quality.by_sector(along)[index])
@@ -97,7 +95,7 @@ fn analyze(seed: Seed, id: FlashId, cause: Cause, image: Image) -> Flash? {
   }
 
   claim if result is some(flash) {
-    flash.completeness == quality.completeness(flash.stretches.map(it => it.sector))
+    flash.figures.completeness == quality.completeness(flash.stretches.map(it => it.sector))
       and every pixel in flash.pixels {
         (pixel.look == :dead) == (image.get(pixel.cell) == some(:dead))
       }
@@ -114,16 +112,20 @@ fn analyze(seed: Seed, id: FlashId, cause: Cause, image: Image) -> Flash? {
     strength: quality.brightness(it).map(found => F64(found) / F64(usual)),
   })
 
+  doubt = quality.doubt(sectors)
   Flash {
     seed,
     id,
     pixels: shade_pixels(image, hits, fitted, ring.peak_light() * F64(usual) / 1000.0),
     circle: fitted,
     stretches,
-    completeness: quality.completeness(stretches.map(it => it.sector)),
-    doubt: quality.doubt(sectors),
-    stray_light: quality.stray_light(fitted, hits, samples, efficiency),
-    tallest_bar: quality.tallest_bar(sectors, usual),
+    figures: Figures {
+      completeness: quality.completeness(stretches.map(it => it.sector)),
+      stray_light: quality.stray_light(fitted, hits, samples, efficiency),
+      tallest_bar: quality.tallest_bar(sectors, usual),
+      has_doubt: doubt is not none,
+    },
+    doubt,
     findings: Findings { efficiency, photons: ring.photons(samples), cause },
   }
 }

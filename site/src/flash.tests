@@ -24,7 +24,8 @@ fn Flash.error(self) -> Int {
 }
 
 fn Flash.follows_advice(self) -> Bool {
-  @completeness >= quality.least_completeness and @stray_light <= quality.most_stray_light
+  @figures.completeness >= quality.least_completeness
+    and @figures.stray_light <= quality.most_stray_light
 }
 
 fn mean_error(flashes: [Flash]) -> Int { flashes.sum(it => it.error()) / flashes.size }
@@ -71,7 +72,8 @@ test "a flawed flash that passes the advice still shows a bump or a dip" {
 test "the tallest bar is the tallest that's drawn, to the nearest tenth" {
   for flash in survey() {
     drawn = flash.stretches.filter_map(it => it.strength).max() else panic("no bar is solid")
-    expect flash.tallest_bar is some(tenths) and (F64(tenths) - 10.0 * drawn).abs() <= 0.5 + 1e-9
+    expect flash.figures.tallest_bar is some(tenths)
+      and (F64(tenths) - 10.0 * drawn).abs() <= 0.5 + 1e-9
   }
 }
 
@@ -95,7 +97,7 @@ test "a gap was still due its photons, dead pixels weren't, and a shower off the
   image = ring_image(middle_ring, 0.8)
   whole = analyzed(image).findings.photons
   showered = analyzed(with_reading(image, :light(20), it => it.length() < 1.5))
-  expect showered.stray_light > 5 and showered.findings.photons == whole
+  expect showered.figures.stray_light > 5 and showered.findings.photons == whole
 
   // A third of the ring is to the right of this.
   broken = analyzed(with_reading(image, :light(0), it => it.x > 3.4)).findings.photons
@@ -127,7 +129,7 @@ test "dead pixels raise a broken arc's completeness, but don't get it a check ma
   set_time_limit(120s)
   arcs = twins(:arc)
   expect arcs.size == 800
-  rises = arcs.map(((seen, twin)) => seen.completeness - twin.completeness)
+  rises = arcs.map(((seen, twin)) => seen.figures.completeness - twin.figures.completeness)
   expect rises.max() == 26 and rises.sum() / arcs.size == 3
   expect arcs.count(((_, twin)) => twin.follows_advice()) == 12
 
@@ -164,12 +166,12 @@ test "stray light that lands on dead pixels lets a few more showers pass the adv
 
 test "an arc whose whole break is in missing sectors is in doubt" {
   arc = observe(110, FlashId { night: 8, number: 7 })
-  expect arc.findings.cause == :arc and arc.completeness == 100 and arc.doubt == 87
+  expect arc.findings.cause == :arc and arc.figures.completeness == 100 and arc.doubt == 87
 }
 
 test "dead pixels can hide an arc's whole break, with no question mark" {
   arc = observe(236, FlashId { night: 2, number: 5 })
-  expect arc.findings.cause == :arc and arc.completeness == 100 and arc.doubt is none
+  expect arc.findings.cause == :arc and arc.figures.completeness == 100 and arc.doubt is none
 }
 
 test "a flash is the same whenever it's made" (seed: Seed, id: FlashId) {
@@ -224,12 +226,14 @@ test "a patch of dead pixels on a ring changes none of its figures" {
   flash = analyzed(with_dead(ring_image(middle_ring, 0.8), it => (it - patch).length() < 2.2))
   expect flash.pixels.count(it => it.look == :dead) >= 14
   expect flash.circle.center.length() < 0.05 and (flash.circle.radius - 7.0).abs() < 0.05
-  expect flash.completeness == 100 and flash.doubt is none and flash.stray_light == 0
+  expect flash.figures.completeness == 100
+    and flash.doubt is none
+    and flash.figures.stray_light == 0
   expect (flash.findings.efficiency - 800).abs() <= 10
 }
 
 test "a whole ring has no gap where its pixels glow, and only their partners are dead" {
   whole = observe(103, FlashId { night: 4, number: 17 })
   expect whole.findings.cause == :whole
-  expect (whole.completeness, whole.doubt) == (100, none)
+  expect (whole.figures.completeness, whole.doubt) == (100, none)
 }

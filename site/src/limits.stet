@@ -1,7 +1,6 @@
 // The limits that the student sets on a flash's figures.
 import json { Json }
-import ./flash { Flash }
-import ./quality { Percent }
+import ./quality { Figures, Percent }
 
 // A limit on the tallest bar, in tenths.
 pub type BarLimit = Int where 10 <= it <= 99
@@ -18,29 +17,6 @@ pub const starting = Limits {
   most_stray_light: 5,
   tallest_bar: 30,
   leaves_out_doubtful: true,
-}
-
-// What a flash shows that the limits go by. `has_doubt` is its question mark.
-pub data Figures is Json {
-  completeness: Percent,
-  stray_light: Percent,
-  tallest_bar: Int?,
-  has_doubt: Bool,
-}
-
-// Raise this whenever a flash's figures change, so that those in older saves are worked out again.
-pub const edition = 1
-
-pub fn figures_of(flash: Flash) -> Figures {
-  claim (result.completeness, result.stray_light) == (flash.completeness, flash.stray_light)
-  claim result.tallest_bar == flash.tallest_bar and result.has_doubt == (flash.doubt is not none)
-
-  Figures {
-    completeness: flash.completeness,
-    stray_light: flash.stray_light,
-    tallest_bar: flash.tallest_bar,
-    has_doubt: flash.doubt is not none,
-  }
 }
 
 pub fn Limits.passes(self, figures: Figures) -> Bool {

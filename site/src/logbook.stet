@@ -2,8 +2,8 @@
 import json { Json }
 import ./estimate { Estimate }
 import ./flash { Flash }
-import ./limits { Figures, Limits }
-import ./quality { Percent }
+import ./limits { Limits }
+import ./quality { Figures, Percent }
 import ./ring { Permille, Photons }
 import ./run { FlashId, Night, Seed }
 import ./sky { Cause }
@@ -14,13 +14,15 @@ pub const least_sample = 20
 pub type Verdict = accepted | rejected
 pub Verdict is Json
 
-// The figures are private, since those from an earlier version may not be what the flash shows now.
+// A verdict as it's saved. Its figures are private, since those from an earlier version may not be
+// what the flash shows now. To show them, use judged.stet.
 pub type Entry {
   pub readonly id: FlashId,
   pub readonly verdict: Verdict,
-  // An earlier version can't read a verdict without these two.
-  completeness: Percent,
-  stray_light: Percent,
+  // These repeat two of the figures, and nothing reads them. They're written because an earlier
+  // version can't open a verdict without them.
+  legacy_completeness: Percent,
+  legacy_stray_light: Percent,
   pub readonly efficiency: Permille,
   pub readonly cause: Cause,
   // Keeping these spares the logbook and the trial from making the flash again.
@@ -30,11 +32,14 @@ pub type Entry {
   pub readonly by_limits: Limits? = none,
 }
 
-pub Entry is Json
+pub Entry is Json {
+  legacy_completeness as "completeness"
+  legacy_stray_light as "stray_light"
+}
 
 // This is none unless they were saved under today's rules.
 pub fn Entry.saved_figures(self) -> Figures? {
-  if @edition == limits.edition { @figures } else { none }
+  if @edition == quality.edition { @figures } else { none }
 }
 
 pub fn Entry.is_good_call(self) -> Bool { (@verdict == :accepted) == (@cause == :whole) }
@@ -86,9 +91,7 @@ pub fn Logbook.judge(edit self, flash: Flash, verdict: Verdict) -> Bool {
       and @entries.last() is some(entry)
       and entry.id == flash.id
       and entry.verdict == verdict
-      and (entry.completeness, entry.stray_light) == (flash.completeness, flash.stray_light)
-      and (entry.efficiency, entry.cause) == (flash.unseal().efficiency, flash.unseal().cause)
-      and entry.saved_figures() == limits.figures_of(flash)
+      and records(entry, flash)
       and entry.by_limits is none
   }
 
@@ -104,17 +107,25 @@ pub fn Logbook.judge(edit self, flash: Flash, verdict: Verdict) -> Bool {
   true
 }
 
+// Whether an entry has this flash's own figures and findings.
+spec fn records(entry: Entry, flash: Flash) -> Bool {
+  entry.saved_figures() == flash.figures
+    and entry.legacy_completeness == flash.figures.completeness
+    and entry.legacy_stray_light == flash.figures.stray_light
+    and (entry.efficiency, entry.cause) == (flash.unseal().efficiency, flash.unseal().cause)
+}
+
 fn entry_for(flash: Flash, verdict: Verdict, by_limits: Limits?) -> Entry {
   findings = flash.unseal()
   Entry {
     id: flash.id,
     verdict,
-    completeness: flash.completeness,
-    stray_light: flash.stray_light,
+    legacy_completeness: flash.figures.completeness,
+    legacy_stray_light: flash.figures.stray_light,
     efficiency: findings.efficiency,
     cause: findings.cause,
-    figures: limits.figures_of(flash),
-    edition: limits.edition,
+    figures: flash.figures,
+    edition: quality.edition,
     by_limits,
   }
 }
@@ -159,10 +170,8 @@ pub fn Logbook.judge_rest(edit self, chosen: Limits) -> Bool {
   claim every entry in @entries[old @entries.size..] {
     spec seen = flash.observe(@seed, entry.id)
     entry.by_limits == chosen
-      and (entry.verdict == :accepted) == chosen.passes(limits.figures_of(seen))
-      and entry.saved_figures() == limits.figures_of(seen)
-      and (entry.completeness, entry.stray_light) == (seen.completeness, seen.stray_light)
-      and (entry.efficiency, entry.cause) == (seen.unseal().efficiency, seen.unseal().cause)
+      and (entry.verdict == :accepted) == chosen.passes(seen.figures)
+      and records(entry, seen)
   }
 
   if not @can_judge_rest() { return false }
@@ -172,7 +181,7 @@ pub fn Logbook.judge_rest(edit self, chosen: Limits) -> Bool {
 }
 
 fn judged_by(chosen: Limits, flash: Flash) -> Entry {
-  verdict = if chosen.passes(limits.figures_of(flash)) { Verdict.accepted } else { :rejected }
+  verdict = if chosen.passes(flash.figures) { Verdict.accepted } else { :rejected }
   entry_for(flash, verdict, chosen)
 }
 

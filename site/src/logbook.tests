@@ -86,8 +86,8 @@ test "limits judge the rest in order, and the result is saved whole" {
 // The ticket's rule, from what's drawn of a flash.
 fn meets(shown: Flash, chosen: Limits) -> Bool {
   bars = shown.stretches.filter_map(it => it.strength)
-  shown.completeness >= chosen.least_completeness
-    and shown.stray_light <= chosen.most_stray_light
+  shown.figures.completeness >= chosen.least_completeness
+    and shown.figures.stray_light <= chosen.most_stray_light
     and bars.all(bar => 10.0 * bar < F64(chosen.tallest_bar) + 0.5 - 1e-9)
     and (shown.doubt is none or not chosen.leaves_out_doubtful)
 }

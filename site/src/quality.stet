@@ -1,10 +1,24 @@
 // The figures that a ring is judged by. Its completeness, its stray light and its tallest bar are
 // each set against its own light, so none of them says how bright it is.
+import json { Json }
 import ./circle { Circle }
 import ./cleaning { Hit }
 import ./ring { Permille, Sample }
 
 pub type Percent = Int where 0 <= it <= 100
+
+// What a flash shows, a verdict is saved with, and the limits go by. `tallest_bar` is in tenths,
+// and is none if no bar is solid. `has_doubt` is the question mark on the completeness.
+pub data Figures is Json {
+  completeness: Percent,
+  stray_light: Percent,
+  tallest_bar: Int?,
+  has_doubt: Bool,
+}
+
+// This numbers the rules below. Raise it with any change that moves a flash's figures, here or in
+// an earlier step, so that judged.stet works out those in older saves again.
+pub const edition = 1
 
 // These are advice. The verdict is the student's.
 pub const least_completeness = 90

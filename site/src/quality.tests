@@ -2,7 +2,9 @@ import math { tau }
 import random
 import ./camera { Image }
 import ./drawn { middle_ring, ring_image, with_dead, with_reading }
+import ./flash
 import ./point { Point }
+import ./run
 
 fn sectors_in(image: Image) -> List<Sector> {
   by_sector(ring.samples_along(middle_ring, image, cleaning.clean(image))).map(it => sector(it))
@@ -136,4 +138,20 @@ test "wherever a ring lies, it has gaps where it's off the camera and nowhere el
     if distances.all(it => it > 0.7) { expect sector(samples) == :gap }
     if distances.all(it => it < 0.0) { expect sector(samples) != :gap }
   }
+}
+
+// If this fails because the figures were meant to change, raise `edition` along with these sums.
+test "the figures change only with their edition" {
+  shown = [u32(7), 820, 937].flat_map(seed => {
+    run.flashes().map(id => flash.observe(seed, id).figures)
+  })
+
+  sums = [
+    shown.sum(it => it.completeness),
+    shown.sum(it => it.stray_light),
+    shown.sum(it => it.tallest_bar else 0),
+    shown.count(it => it.has_doubt),
+  ]
+
+  expect (edition, sums) == (1, [56496, 2774, 9552, 5])
 }

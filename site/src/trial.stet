@@ -1,9 +1,10 @@
 // What some limits would make of the flashes that have been judged.
 import ./estimate
 import ./flash
-import ./limits { Figures, Limits }
+import ./limits { Limits }
 import ./logbook { Entry, Logbook }
 import ./plot { Column }
+import ./quality { Figures }
 import ./run { FlashId, Mirrors, Night, Seed }
 
 // A flash from the logbook, with the figures that it shows.
@@ -17,12 +18,10 @@ pub fn outdated(book: Logbook) -> List<FlashId> {
 // The figures of flashes that have been made again. That's slow, so they're kept from one verdict
 // to the next.
 pub type Remade { figures: Map<(Seed, FlashId), Figures> }
-  claim every source, found in @figures {
-    found == limits.figures_of(flash.observe(source.0, source.1))
-  }
+  claim every source, found in @figures { found == flash.observe(source.0, source.1).figures }
 
 pub fn Remade.new(seed: Seed, ids: [FlashId]) -> Remade {
-  Remade { figures: Map.of(ids, id => ((seed, id), limits.figures_of(flash.observe(seed, id)))) }
+  Remade { figures: Map.of(ids, id => ((seed, id), flash.observe(seed, id).figures)) }
 }
 
 // `remade` only saves time, and makes no difference to the answer.
@@ -31,14 +30,14 @@ pub fn sample(book: Logbook, remade: Remade = Remade(0, [])) -> List<Judged> {
   claim every index, entry in book.entries {
     result[index].entry == entry
       and result[index].figures
-        == (entry.saved_figures() else limits.figures_of(flash.observe(book.seed, entry.id)))
+        == (entry.saved_figures() else flash.observe(book.seed, entry.id).figures)
   }
 
   book.entries.map(entry => Judged {
     entry,
     figures: entry.saved_figures()
       else remade.figures.get((book.seed, entry.id))
-      else limits.figures_of(flash.observe(book.seed, entry.id)),
+      else flash.observe(book.seed, entry.id).figures,
   })
 }
 

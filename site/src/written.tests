@@ -1,8 +1,8 @@
 // Logbooks with readings that a test chooses.
 import json { Json }
 import ./flash
-import ./limits { Figures }
 import ./logbook { Logbook, Verdict }
+import ./quality { Figures }
 import ./ring { Permille }
 import ./run { FlashId, Night }
 import ./sky { Cause }

@@ -1,6 +1,6 @@
 import json
 import test_tabs { BrowserTab, css, role, wait }
-import ../limits { Figures }
+import ../quality { Figures }
 import ../visits {
   ask_rest, heading, open_limits, open_rejected, open_saved, open_with, ring_line_of, set_limit,
   text_of, work_through,
@@ -148,7 +148,7 @@ test "a run that was saved before there were photons keeps its verdicts, and has
 }
 
 test "a run that was saved before the edge made gaps goes by the new figures everywhere" {
-  var shown = run.flashes()[..80].map(id => limits.figures_of(flash.observe(written.seed, id)))
+  var shown = run.flashes()[..80].map(id => flash.observe(written.seed, id).figures)
   shown[78] = Figures { completeness: 83, stray_light: 0, tallest_bar: 16, has_doubt: false }
   saved = earlier_save(shown)
   tab = open_saved(saved)
@@ -175,7 +175,7 @@ test "a run that was saved before the edge made gaps goes by the new figures eve
 }
 
 test "a new verdict is saved under today's edition, and leaves the old figures in the save" {
-  var shown = run.flashes()[..80].map(id => limits.figures_of(flash.observe(written.seed, id)))
+  var shown = run.flashes()[..80].map(id => flash.observe(written.seed, id).figures)
   shown[78] = Figures { completeness: 83, stray_light: 0, tallest_bar: 16, has_doubt: false }
   tab = open_saved(earlier_save(shown))
   tab.click("Accept")

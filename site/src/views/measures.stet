@@ -8,7 +8,7 @@ pub view Measures(flash: Flash) {
   <div class="measures">
     <Gauge
       label="Completeness"
-      percent={flash.completeness}
+      percent={flash.figures.completeness}
       advice={
         if flash.doubt is some(lowest) {
           "May be as low as {lowest}%"
@@ -21,7 +21,7 @@ pub view Measures(flash: Flash) {
     />
     <Gauge
       label="Stray light"
-      percent={flash.stray_light}
+      percent={flash.figures.stray_light}
       advice="Good up to {most_stray_light}%"
       good={(0, most_stray_light)}
     />
@@ -59,7 +59,7 @@ view Profile(flash: Flash) {
   <div class="profile">
     <div class="caption">
       <h3>"Light around the ring"</h3>
-      <p class="tallest">"Tallest bar " <b>{wording.tallest_bar(flash.tallest_bar)}</b></p>
+      <p class="tallest">"Tallest bar " <b>{wording.tallest_bar(flash.figures.tallest_bar)}</b></p>
     </div>
     <div class="bars" role="img" aria-label={describe(flash)}>
       for index, stretch in flash.stretches key index {
@@ -85,7 +85,7 @@ fn bar_of(stretch: Stretch) -> Sector {
 fn describe(flash: Flash) -> Text {
   gaps = flash.stretches.count(it => it.sector == :gap)
   missing = flash.stretches.count(it => bar_of(it) == :missing)
-  peak = match flash.tallest_bar {
+  peak = match flash.figures.tallest_bar {
     some(tenths) => "The brightest is {wording.points(tenths)} times the usual."
     none => "No bar is solid."
   }

@@ -15,7 +15,7 @@ pub view Picture(flash: Flash, stage: Stage = :fitted) {
     class="picture {stage.name}"
     viewBox="-16 -16 32 32"
     role="img"
-    aria-label="A flash that's {flash.completeness}% complete, with {flash.stray_light}% stray light"
+    aria-label="A flash that's {flash.figures.completeness}% complete, with {flash.figures.stray_light}% stray light"
   >
     <path class="honeycomb" d={outlines.hexagons(camera.pixels())}/>
     for index, layer in outlines.layers(flash.pixels) key index {
