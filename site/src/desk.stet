@@ -2,6 +2,7 @@
 import page
 import storage
 import ./flash { Flash }
+import ./judged
 import ./limits { Limit, Limits }
 import ./logbook { Logbook, Verdict }
 import ./plot
@@ -56,12 +57,11 @@ pub live own_limits = @saved_limits.value
 pub live are_limits_unsaved = @saved_limits.has_failed
 
 // A new verdict leaves these two as they were, so it doesn't make an old save's flashes again.
-live outdated = trial.outdated(@book)
-live remade = trial.Remade(@seed, @outdated)
+live outdated = judged.outdated(@book)
+live remade = judged.Remade(@outdated)
 
-// The logbook's rows and the trial both take their figures from this.
-pub live sample = trial.sample(@book, remade: @remade)
-pub live tried = trial.of(@sample, @own_limits, @mirrors)
+pub live judged_flashes = judged.flashes(@book, @remade)
+pub live tried = trial.of(@judged_flashes, @own_limits, @mirrors)
 
 // A save that's damaged after it was read costs nothing, since this tab still has the run.
 pub live is_unreadable = @saved.is_unreadable and @saved.found is none
@@ -110,8 +110,8 @@ fn move_old_save() -> Bool {
 
 pub fn judge(verdict: Verdict) {
   if not has_latest_save() { return }
-  judged = @shown else return
-  if @saved.change(it => it.judge(judged, verdict)) { @just_judged = judged.id }
+  seen = @shown else return
+  if @saved.change(it => it.judge(seen, verdict)) { @just_judged = seen.id }
 }
 
 // It's one change to the newest save, so another tab's verdicts stand and none of these is saved

@@ -2,9 +2,9 @@ import json
 import ./estimate { Estimate }
 import ./limits { starting }
 import ./quality
-import ./written { judged_book, logbook_of, rejected }
+import ./written { judged_book, judged_flashes, logbook_of, rejected }
 
-fn tried_on(book: Logbook, tried: Limits) -> Trial { of(sample(book), tried, none) }
+fn tried_on(book: Logbook, tried: Limits) -> Trial { of(judged_flashes(book), tried, none) }
 
 test "a night gets its estimate and its dots at three passing rings, whatever their verdicts" {
   verdict = each(logbook.Verdict.accepted, :rejected)
@@ -37,8 +37,8 @@ test "an old save's flashes are tried by the figures that they show, and not by 
   // These rows all say 100% and 0%, and have no tallest bar or question mark.
   old_book = logbook_of(rejected(1, 20) + rejected(2, 20))
   expect old_book.entries.all(it => it.saved_figures() is none)
-  expect sample(old_book).map(it => it.figures)
-    == sample(judged_book(40, :rejected)).map(it => it.figures)
+  expect judged_flashes(old_book).map(it => it.figures)
+    == judged_flashes(judged_book(40, :rejected)).map(it => it.figures)
 }
 
 test "a verdict that limits gave under earlier rules stands, though the trial now disputes it" {

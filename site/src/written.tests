@@ -1,6 +1,7 @@
 // Logbooks with readings that a test chooses.
 import json { Json }
 import ./flash
+import ./judged { Judged }
 import ./logbook { Logbook, Verdict }
 import ./quality { Figures }
 import ./ring { Permille }
@@ -59,6 +60,11 @@ pub fn judged_book(count: Size, verdict: Verdict) -> Logbook {
   for id in run.flashes()[..count] { _ = book.judge(flash.observe(seed, id), verdict) }
 
   book
+}
+
+// A logbook's flashes with their figures, as the desk works them out.
+pub fn judged_flashes(book: Logbook) -> List<Judged> {
+  judged.flashes(book, judged.Remade(judged.outdated(book)))
 }
 
 // What an earlier version saved, if it gave the run's first flashes these figures and rejected

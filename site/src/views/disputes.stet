@@ -2,8 +2,8 @@
 import fields
 import extra/data_table
 import ../desk
+import ../judged { Judged }
 import ../run { FlashId, FlashNumber, Night }
-import ../trial { Judged }
 import ../wording
 import ./history { Review }
 

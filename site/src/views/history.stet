@@ -4,8 +4,8 @@ import extra/data_table
 import widgets/dialog
 import ../desk
 import ../flash
+import ../judged { Judged }
 import ../run { FlashId, FlashNumber, Night }
-import ../trial { Judged }
 import ../wording
 import ./measures { Measures }
 import ./outcome { Outcome }
@@ -49,7 +49,8 @@ fn row_of(order: Int, judged: Judged) -> Row {
 pub view History() {
   var opened: FlashId? = none
 
-  live rows = List.filled_by(desk.sample.size, index => row_of(index + 1, desk.sample[index]))
+  live rows =
+    List.filled_by(desk.judged_flashes.size, index => row_of(index + 1, desk.judged_flashes[index]))
   live columns = [
     data_table.column("name", "Flash"),
     data_table.column("order", "Order"),
