@@ -12,10 +12,13 @@ limits site
   only site/src/flash, site/src/quality, site/src/sky may use site/src/ring.stet
   only site/src/logbook may use site/src/flash.stet except site/src/flash.observe, site/src/flash.example_of
 
-  // Only the saved logbook can bring out the truth, and only the desk can save it. plot.stet can
-  // reach the truth, so the views may call only what lays out the chart.
+  // Only the saved logbook can bring out the truth. plot.stet can reach the truth, so the views may
+  // call only what lays out the chart.
   only site/src/desk, site/src/plot may use site/src/truth.stet
   only site/src/desk may use site/src/plot.stet except site/src/plot.column_of, site/src/plot.axis, site/src/plot.Axis.height_of, site/src/plot.Axis.ticks, site/src/plot.Column.is_settled
-  only site/src/desk may use Storage
+
+  // Only the desk can change what's saved. The views may ask how saving stands, and try it again.
+  only site/src/saves may use Storage
+  only site/src/desk may use site/src/saves.stet except site/src/saves.has_latest_save, site/src/saves.is_unreadable, site/src/saves.is_unsaved, site/src/saves.are_limits_unsaved, site/src/saves.save_again
 
 ui site/

@@ -11,6 +11,7 @@ import ./flash
 import ./logbook
 import ./ring
 import ./run
+import ./saves
 import ./sky
 import ./truth
 import ./views/judging { Judging }
@@ -39,7 +40,7 @@ claim never uses run.mirrors except [flash.observe, truth.revealed]
 
 // It can't finish a spare logbook to see the truth, or begin a run again once it has seen it.
 claim never uses logbook.Logbook.finish except [desk.finish]
-claim never uses logbook.Logbook.new except [desk.new_run]
+claim never uses logbook.Logbook.new except [saves.new_run]
 
 // A run is never ended early, judged by limits or erased without a yes.
 claim before desk.judge_rest(_, _) { dialog.confirm returned true }
@@ -47,10 +48,10 @@ claim before desk.finish(_) { dialog.confirm returned true }
 claim before desk.start_over(_) { dialog.confirm returned true }
 
 // Nothing is saved over a run that a crash took, and that the browser has yet to put back.
-claim before Storage.set_if_unchanged { desk.has_latest_save returned true }
+claim before Storage.set_if_unchanged { saves.has_latest_save returned true }
 
 claim before Storage.set {
-  desk.has_latest_save returned true or Storage.get_file returned _
+  saves.has_latest_save returned true or Storage.get_file returned _
 }
 
 table Volume | title: Str {
@@ -64,7 +65,7 @@ view Page() {
     <Masthead/>
     <main>
       // An old save isn't shown, since a key that's meant for its flash could land on another.
-      if desk.has_latest_save() { <Run/> } else { <p class="empty">"Opening your run…"</p> }
+      if saves.has_latest_save() { <Run/> } else { <p class="empty">"Opening your run…"</p> }
     </main>
     <tooltips.Tooltips/>
     <dialog.ConfirmDialog/>
@@ -72,10 +73,10 @@ view Page() {
 }
 
 view Run() {
-  if desk.is_unreadable {
+  if saves.is_unreadable {
     <p class="alert warning">"Your saved logbook couldn't be read, so this is a new run."</p>
   }
-  if desk.is_unsaved { <Unsaved/> }
+  if saves.is_unsaved { <Unsaved/> }
   <Workbench/>
   <Shelf/>
 }
@@ -90,7 +91,7 @@ view Unsaved() {
     "Your run isn't being saved. This browser's storage may be full, or another tab may have gone "
     "ahead. If you reload or leave, the run goes back to its last save, and the flashes that you've "
     "judged since come up again. "
-    <button on.click={desk.save_again()}>"Try to save again"</button>
+    <button on.click={saves.save_again()}>"Try to save again"</button>
   </p>
 }
 

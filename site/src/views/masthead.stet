@@ -3,6 +3,7 @@ import widgets/dialog
 import ./judging
 import ./skyline { Skyline }
 import ../desk
+import ../saves
 
 pub view Masthead() {
   <header class="masthead">
@@ -12,7 +13,7 @@ pub view Masthead() {
       "Muons draw rings on a gamma-ray telescope's camera in Namibia. "
       "Accept the whole, clean ones to learn how much light its mirrors have lost."
     </p>
-    if desk.has_latest_save() { <RunButton/> }
+    if saves.has_latest_save() { <RunButton/> }
   </header>
 }
 

@@ -1,6 +1,7 @@
 // The Limits tab, where the student sets their limits and tries them out.
 import ../desk
 import ../limits { Limit, Limits }
+import ../saves
 import ../wording
 import ./disputes { Disputes }
 import ./rest { JudgeRest }
@@ -92,7 +93,7 @@ view Boxes() {
   <p class="refusal" role="alert">
     if @refused is some(limit) { {refusal(box_for(limit, desk.own_limits))} }
   </p>
-  if desk.are_limits_unsaved {
+  if saves.are_limits_unsaved {
     <p class="alert warning">
       "These limits aren't saved, so a reload will bring back the last that were."
     </p>
