@@ -14,12 +14,12 @@ pub const row_height = 0.8660254037844386
 // A place in the honeycomb. The columns slant, so each row starts half a pixel further right.
 pub data Cell { column: Int, row: Int }
 
-// Light is counted in photons. A working pixel can read below zero, since the sky's average glow
-// has been taken off. A dead one has no number at all, so it can't be mistaken for a dark one.
-pub type Reading = dead | light(Int)
+// What one pixel gives. Light is counted in photons, and can be below zero, since the sky's average
+// glow has been taken off. A dead pixel has no number at all, so it can't pass for a dark one.
+pub type Signal = dead | light(Int)
 
 // What the camera recorded of one flash. A cell that isn't in it is past the camera's edge.
-pub type Image = Map<Cell, Reading>
+pub type Image = Map<Cell, Signal>
 
 pub const directions: List<Cell> = [
   Cell { column: 1, row: 0 },

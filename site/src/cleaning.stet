@@ -1,7 +1,7 @@
 // The night sky makes every pixel flicker by itself, but a flash lights several together. So
 // cleaning keeps a bright pixel that has a glowing one beside it, and a glowing pixel that has a
 // bright one beside it.
-import ./camera { Cell, Image, Reading }
+import ./camera { Cell, Image, Signal }
 
 const bright = 6
 const glowing = 3
@@ -14,8 +14,8 @@ pub fn clean(image: Image) -> List<Hit> {
   claim every hit in result { image.get(hit.cell) == some(:light(hit.light)) }
 
   // It keeps just the pixels that have a partner, and each of them once.
-  claim every cell, reading in image {
-    if reading is :light(light) {
+  claim every cell, signal in image {
+    if signal is :light(light) {
       result.has(Hit { cell, light }) == has_partner(image, cell, light)
     }
   }
@@ -25,8 +25,8 @@ pub fn clean(image: Image) -> List<Hit> {
   }
 
   var hits = List<Hit>()
-  for cell, reading in image {
-    :light(light) = reading else continue
+  for cell, signal in image {
+    :light(light) = signal else continue
     if light < glowing { continue }
     needed = if light >= bright { glowing } else { bright }
     if has_company(image, cell, needed) { hits.push(Hit { cell, light }) }
@@ -82,10 +82,10 @@ fn light_beside(image: Image, cell: Cell, direction: Cell) -> Int? {
       and next.column == cell.column + taken * direction.column
       and next.row == cell.row + taken * direction.row
     invariant every between in 1..taken {
-      reading_at(image, cell, direction, between) == some(:dead)
+      signal_at(image, cell, direction, between) == some(:dead)
     }
 
-    prove reading_at(image, cell, direction, taken) == image.get(next)
+    prove signal_at(image, cell, direction, taken) == image.get(next)
     match try image.get(next) {
       :light(light) => return light
       :dead => next = next.step(direction)
@@ -113,17 +113,17 @@ spec fn has_partner(image: Image, cell: Cell, light: Int) -> Bool {
 // dead.
 spec fn light_across_dead(image: Image, cell: Cell, direction: Cell, steps: Steps) -> Int? {
   is_clear = steps.count >= 1 and every between in 1..steps.count {
-    reading_at(image, cell, direction, between) == some(:dead)
+    signal_at(image, cell, direction, between) == some(:dead)
   }
 
-  if is_clear and reading_at(image, cell, direction, steps.count) is some(:light(light)) {
+  if is_clear and signal_at(image, cell, direction, steps.count) is some(:light(light)) {
     light
   } else {
     none
   }
 }
 
-spec fn reading_at(image: Image, cell: Cell, direction: Cell, steps: Int) -> Reading? {
+spec fn signal_at(image: Image, cell: Cell, direction: Cell, steps: Int) -> Signal? {
   column = try Int.of(cell.column + steps * direction.column)
   row = try Int.of(cell.row + steps * direction.row)
   image.get(Cell { column, row })

@@ -3,7 +3,7 @@ import ./camera { Cell, Image }
 import ./circle { Circle }
 import ./cleaning { Hit }
 import ./quality { Figures, Percent, Sector }
-import ./ring { Permille, Photons, Sample }
+import ./ring { Permille, Photons, RingPixel }
 import ./run { FlashId, Seed }
 import ./sky { Cause }
 
@@ -78,7 +78,7 @@ fn analyze(seed: Seed, id: FlashId, cause: Cause, image: Image) -> Flash? {
   // Each figure comes from the image as the camera gave it, with nothing put in for dead pixels.
   claim if result is some(flash) {
     spec kept = cleaning.clean(image)
-    spec along = ring.samples_along(flash.circle, image, kept)
+    spec along = ring.pixels_along(flash.circle, image, kept)
     circle.fit(kept) is some(found)
       and identical(found, flash.circle)
       and ring.efficiency(along) == flash.findings.efficiency
@@ -103,9 +103,9 @@ fn analyze(seed: Seed, id: FlashId, cause: Cause, image: Image) -> Flash? {
 
   hits = cleaning.clean(image)
   fitted = try circle.fit(hits)
-  samples = ring.samples_along(fitted, image, hits)
-  efficiency = try ring.efficiency(samples)
-  sectors = quality.by_sector(samples)
+  along = ring.pixels_along(fitted, image, hits)
+  efficiency = try ring.efficiency(along)
+  sectors = quality.by_sector(along)
   usual = try usual_efficiency(sectors)
   stretches = sectors.map(it => Stretch {
     sector: quality.sector(it),
@@ -121,12 +121,12 @@ fn analyze(seed: Seed, id: FlashId, cause: Cause, image: Image) -> Flash? {
     stretches,
     figures: Figures {
       completeness: quality.completeness(stretches.map(it => it.sector)),
-      stray_light: quality.stray_light(fitted, hits, samples, efficiency),
+      stray_light: quality.stray_light(fitted, hits, along, efficiency),
       tallest_bar: quality.tallest_bar(sectors, usual),
       has_doubt: doubt is not none,
     },
     doubt,
-    findings: Findings { efficiency, photons: ring.photons(samples), cause },
+    findings: Findings { efficiency, photons: ring.photons(along), cause },
   }
 }
 
@@ -161,8 +161,8 @@ pub proof fn noise_gives_nothing_away(one: Image, other: Image, source: (Seed, F
 
 // Dead pixels never make a gap. Along the same circle, a gap would still be one whatever they read.
 pub proof fn dead_pixels_make_no_gap(fitted: Circle, image: Image, mended: Image, index: Int) {
-  spec seen = ring.samples_along(fitted, image, cleaning.clean(image))
-  spec real = ring.samples_along(fitted, mended, cleaning.clean(mended))
+  spec seen = ring.pixels_along(fitted, image, cleaning.clean(image))
+  spec real = ring.pixels_along(fitted, mended, cleaning.clean(mended))
 
   require 0 <= index < ring.sector_count
   require every cell: Cell {
@@ -174,22 +174,22 @@ pub proof fn dead_pixels_make_no_gap(fitted: Circle, image: Image, mended: Image
   }
 
   quality.stays_cut_off(seen, real, index)
-  prove every sample in real { seen.any(it => it.cell == sample.cell) }
-  prove every sample in seen {
-    if not sample.is_kept and sample.reading != :dead and not sample.glows_beside_dead {
-      not cleaning.clean(mended).any(hit => hit.cell == sample.cell)
-        and not cleaning.glows_beside_dead(mended, sample.cell)
-        and mended.get(sample.cell) != some(:dead)
+  prove every pixel in real { seen.any(it => it.cell == pixel.cell) }
+  prove every pixel in seen {
+    if not pixel.is_kept and pixel.signal != :dead and not pixel.glows_beside_dead {
+      not cleaning.clean(mended).any(hit => hit.cell == pixel.cell)
+        and not cleaning.glows_beside_dead(mended, pixel.cell)
+        and mended.get(pixel.cell) != some(:dead)
     }
   } by {
-    if sample.reading != :dead and not sample.glows_beside_dead {
-      cleaning.stays_dropped(image, mended, sample.cell)
+    if pixel.signal != :dead and not pixel.glows_beside_dead {
+      cleaning.stays_dropped(image, mended, pixel.cell)
     }
   }
 }
 
 // The median efficiency of the lit sectors, which neither a gap nor a shower moves much.
-fn usual_efficiency(sectors: [List<Sample>]) -> Permille? {
+fn usual_efficiency(sectors: [List<RingPixel>]) -> Permille? {
   lit = sectors.filter(it => quality.sector(it) == :lit)
   readings = lit.filter_map(it => ring.efficiency(it)).filter(it => it > 0).sorted()
   readings.get(readings.size / 2)
@@ -207,8 +207,8 @@ fn shade_pixels(image: Image, hits: [Hit], fitted: Circle, usual_light: F64) -> 
   }
 
   kept = Set.of(hits.map(hit => hit.cell))
-  image.map((cell, reading) => {
-    :light(light) = reading else return Pixel { cell, look: :dead }
+  image.map((cell, signal) => {
+    :light(light) = signal else return Pixel { cell, look: :dead }
 
     if not kept.has(cell) {
       return Pixel { cell, look: :noise(shade_of(light, noise_scale)) }

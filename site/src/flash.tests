@@ -1,5 +1,5 @@
 import math
-import ./drawn { middle_ring, ring_image, with_dead, with_reading }
+import ./drawn { middle_ring, ring_image, with_dead, with_signal }
 import ./point
 
 const first = FlashId { night: 1, number: 1 }
@@ -96,11 +96,11 @@ test "a wider ring is due more photons, at thirty for each pixel's length" {
 test "a gap was still due its photons, dead pixels weren't, and a shower off the ring isn't caught" {
   image = ring_image(middle_ring, 0.8)
   whole = analyzed(image).findings.photons
-  showered = analyzed(with_reading(image, :light(20), it => it.length() < 1.5))
+  showered = analyzed(with_signal(image, :light(20), it => it.length() < 1.5))
   expect showered.figures.stray_light > 5 and showered.findings.photons == whole
 
   // A third of the ring is to the right of this.
-  broken = analyzed(with_reading(image, :light(0), it => it.x > 3.4)).findings.photons
+  broken = analyzed(with_signal(image, :light(0), it => it.x > 3.4)).findings.photons
   hidden = analyzed(with_dead(image, it => it.x > 3.4)).findings.photons
   expect (broken.due - whole.due).abs() <= 10 and broken.caught == hidden.caught
   expect 64 <= 100 * hidden.due / whole.due <= 68 and 64 <= 100 * hidden.caught / whole.caught <= 68
@@ -213,7 +213,7 @@ test "the same noise looks the same beside a dim ring and a bright one" {
   photons = each(1, 2, 5)
   looks = [0.65, 0.85].map(efficiency => {
     image =
-      with_reading(ring_image(middle_ring, efficiency), :light(photons), it => it.length() < 0.5)
+      with_signal(ring_image(middle_ring, efficiency), :light(photons), it => it.length() < 0.5)
     analyzed(image).pixels.first_where(it => it.cell == Cell { column: 0, row: 0 })?.look
   })
 

@@ -3,7 +3,7 @@
 import json { Json }
 import ./circle { Circle }
 import ./cleaning { Hit }
-import ./ring { Permille, Sample }
+import ./ring { Permille, RingPixel }
 
 pub type Percent = Int where 0 <= it <= 100
 
@@ -28,38 +28,38 @@ pub const most_stray_light = 5
 pub type Sector = lit | gap | missing
 
 // What the pixels of one sector show. It's a gap if the camera's edge cuts off most of its light.
-pub fn sector(samples: [Sample]) -> Sector {
-  spec past_edge = samples.sum(it => if it.is_past_edge { it.expected } else { 0 })
-  spec is_cut_off = 2 * past_edge > samples.sum(it => it.expected)
-  claim (result == :lit) == (not is_cut_off and samples.any(sample => sample.is_kept))
+pub fn sector(pixels: [RingPixel]) -> Sector {
+  spec past_edge = pixels.sum(it => if it.is_past_edge { it.due } else { 0 })
+  spec is_cut_off = 2 * past_edge > pixels.sum(it => it.due)
+  claim (result == :lit) == (not is_cut_off and pixels.any(pixel => pixel.is_kept))
   claim (result == :gap)
     == (is_cut_off
-      or samples.all(it => not it.is_kept and it.reading != :dead and not it.glows_beside_dead))
+      or pixels.all(it => not it.is_kept and it.signal != :dead and not it.glows_beside_dead))
 
-  if is_mostly_past_edge(samples) { return :gap }
-  if samples.any(sample => sample.is_kept) { return :lit }
-  if samples.any(sample => sample.is_dead() or sample.glows_beside_dead) { :missing } else { :gap }
+  if is_mostly_past_edge(pixels) { return :gap }
+  if pixels.any(pixel => pixel.is_kept) { return :lit }
+  if pixels.any(pixel => pixel.is_dead() or pixel.glows_beside_dead) { :missing } else { :gap }
 }
 
 // That light is known to be lost, whatever the sector's other pixels saw or might have seen.
-fn is_mostly_past_edge(samples: [Sample]) -> Bool {
-  2 * samples.filter(it => it.is_past_edge).sum(it => it.expected) > samples.sum(it => it.expected)
+fn is_mostly_past_edge(pixels: [RingPixel]) -> Bool {
+  2 * pixels.filter(it => it.is_past_edge).sum(it => it.due) > pixels.sum(it => it.due)
 }
 
 // Whether a sector is cut off goes by where its pixels are, and not by what they read.
-pub proof fn stays_cut_off(seen: [Sample], real: [Sample], index: Int) {
+pub proof fn stays_cut_off(seen: [RingPixel], real: [RingPixel], index: Int) {
   require seen.size == real.size
-  require every at, sample in seen {
-    real[at].sector == sample.sector
-      and real[at].expected == sample.expected
-      and (real[at].is_past_edge or not sample.is_past_edge)
+  require every at, pixel in seen {
+    real[at].sector == pixel.sector
+      and real[at].due == pixel.due
+      and (real[at].is_past_edge or not pixel.is_past_edge)
   }
 
   spec one = seen.filter(it => it.sector == index)
   spec other = real.filter(it => it.sector == index)
-  claim one.sum(it => it.expected) == other.sum(it => it.expected)
-  claim one.sum(it => if it.is_past_edge { it.expected } else { 0 })
-    <= other.sum(it => if it.is_past_edge { it.expected } else { 0 })
+  claim one.sum(it => it.due) == other.sum(it => it.due)
+  claim one.sum(it => if it.is_past_edge { it.due } else { 0 })
+    <= other.sum(it => if it.is_past_edge { it.due } else { 0 })
 
   if seen.size > 0 {
     stays_cut_off(seen[..seen.size - 1], real[..real.size - 1], index)
@@ -68,21 +68,17 @@ pub proof fn stays_cut_off(seen: [Sample], real: [Sample], index: Int) {
 
 // What a lit sector reads by itself. If dead pixels were due most of its light, those that are left
 // are on the ring's fringe, where a photon or two of noise would pass for a shower or a break.
-pub fn brightness(samples: [Sample]) -> Permille? {
-  spec due_to_dead = samples.sum(it => if it.reading == :dead { it.expected } else { 0 })
-  spec can_tell = sector(samples) == :lit and 2 * due_to_dead < samples.sum(it => it.expected)
-  claim result == if can_tell { ring.efficiency(samples) } else { none }
+pub fn brightness(pixels: [RingPixel]) -> Permille? {
+  spec due_to_dead = pixels.sum(it => if it.signal == :dead { it.due } else { 0 })
+  spec can_tell = sector(pixels) == :lit and 2 * due_to_dead < pixels.sum(it => it.due)
+  claim result == if can_tell { ring.efficiency(pixels) } else { none }
 
-  if sector(samples) == :lit and is_mostly_working(samples) {
-    ring.efficiency(samples)
-  } else {
-    none
-  }
+  if sector(pixels) == :lit and is_mostly_working(pixels) { ring.efficiency(pixels) } else { none }
 }
 
 // The brightest sector against the `usual` one, in tenths. A sector that has no brightness is drawn
 // as a gap or in dashes, and doesn't count.
-pub fn tallest_bar(sectors: [List<Sample>], usual: Permille) -> Int? {
+pub fn tallest_bar(sectors: [List<RingPixel>], usual: Permille) -> Int? {
   require usual > 0
   claim (result is none) == sectors.all(it => brightness(it) is none)
 
@@ -97,16 +93,16 @@ pub fn tallest_bar(sectors: [List<Sample>], usual: Permille) -> Int? {
 }
 
 // Whether working pixels were due more of a sector's light than dead ones.
-fn is_mostly_working(samples: [Sample]) -> Bool {
-  2 * samples.filter(it => it.is_dead()).sum(it => it.expected) < samples.sum(it => it.expected)
+fn is_mostly_working(pixels: [RingPixel]) -> Bool {
+  2 * pixels.filter(it => it.is_dead()).sum(it => it.due) < pixels.sum(it => it.due)
 }
 
 // The ring's pixels by sector, clockwise from the top.
-pub fn by_sector(samples: [Sample]) -> List<List<Sample>> {
+pub fn by_sector(pixels: [RingPixel]) -> List<List<RingPixel>> {
   claim result.size == ring.sector_count
-  claim every index, members in result { members == samples.filter(it => it.sector == index) }
+  claim every index, members in result { members == pixels.filter(it => it.sector == index) }
 
-  List.filled_by(ring.sector_count, index => samples.filter(sample => sample.sector == index))
+  List.filled_by(ring.sector_count, index => pixels.filter(pixel => pixel.sector == index))
 }
 
 // The share of sectors that are lit, rounded down, out of those that aren't missing.
@@ -129,7 +125,7 @@ pub fn completeness(sectors: [Sector]) -> Percent {
 // One dead pixel makes an unlit sector missing, even if the rest of it is dark. That can lift a
 // broken ring's completeness past the advice. So if a ring is seen to be broken, and passes only
 // because its missing sectors are left out, this is the least that its completeness could be.
-pub fn doubt(sectors: [List<Sample>]) -> Percent? {
+pub fn doubt(sectors: [List<RingPixel>]) -> Percent? {
   spec shown = completeness(sectors.map(it => sector(it)))
   spec lit_count = sectors.count(it => sector(it) == :lit)
 
@@ -153,19 +149,19 @@ pub fn doubt(sectors: [List<Sample>]) -> Percent? {
 
 // Whether a sector is unlit, going by working pixels that were due most of its light. One that
 // glows beside a dead pixel may well be ring light, so then it isn't seen to be dark.
-fn is_seen_dark(samples: [Sample]) -> Bool {
-  spec due_to_dead = samples.sum(it => if it.reading == :dead { it.expected } else { 0 })
-  spec due = samples.sum(it => it.expected)
+fn is_seen_dark(pixels: [RingPixel]) -> Bool {
+  spec due_to_dead = pixels.sum(it => if it.signal == :dead { it.due } else { 0 })
+  spec all_due = pixels.sum(it => it.due)
   claim result
-    == (sector(samples) == :gap
-      or (sector(samples) == :missing
-        and 2 * due_to_dead < due
-        and samples.all(it => not it.glows_beside_dead)))
+    == (sector(pixels) == :gap
+      or (sector(pixels) == :missing
+        and 2 * due_to_dead < all_due
+        and pixels.all(it => not it.glows_beside_dead)))
 
-  match sector(samples) {
+  match sector(pixels) {
     :lit => false
     :gap => true
-    :missing => is_mostly_working(samples) and not samples.any(it => it.glows_beside_dead)
+    :missing => is_mostly_working(pixels) and not pixels.any(it => it.glows_beside_dead)
   }
 }
 
@@ -174,16 +170,16 @@ fn is_seen_dark(samples: [Sample]) -> Bool {
 pub fn stray_light(
   circle: Circle,
   hits: [Hit],
-  samples: [Sample],
+  pixels: [RingPixel],
   efficiency: Permille,
 ) -> Percent {
   spec off_ring = hits.sum(hit => if circle.touches(hit.cell.center()) { 0 } else { hit.light })
-  spec whole_ring = samples.sum(sample => sample.expected) * efficiency / 1_000_000
+  spec whole_ring = pixels.sum(pixel => pixel.due) * efficiency / 1_000_000
   claim result == if off_ring == 0 { 0 } else { 100 * off_ring / (off_ring + whole_ring) }
 
   stray = hits.filter(hit => not circle.touches(hit.cell.center())).sum(hit => hit.light)
   if stray == 0 { return 0 }
-  on_ring = samples.sum(sample => sample.expected) * efficiency / 1_000_000
+  on_ring = pixels.sum(pixel => pixel.due) * efficiency / 1_000_000
   100 * stray / (stray + on_ring)
 }
 
@@ -192,18 +188,18 @@ pub fn stray_light(
 pub proof fn dead_pixels_add_no_stray_light(
   circle: Circle,
   hits: [Hit],
-  working: [Sample],
-  damaged: [Sample],
+  working: [RingPixel],
+  damaged: [RingPixel],
   share: Permille,
 ) {
-  require every sample in working {
-    sample.reading is :light(light) and light * 1_000_000 == share * sample.expected
+  require every pixel in working {
+    pixel.signal is :light(light) and light * 1_000_000 == share * pixel.due
   }
 
   require damaged.size == working.size
-  require every index, sample in damaged {
-    sample.expected == working[index].expected
-      and (sample.reading == :dead or sample.reading == working[index].reading)
+  require every index, pixel in damaged {
+    pixel.due == working[index].due
+      and (pixel.signal == :dead or pixel.signal == working[index].signal)
   }
 
   claim if ring.efficiency(damaged) is some(found)

@@ -1,26 +1,26 @@
 import math { tau }
 import random
 import ./camera { Image }
-import ./drawn { middle_ring, ring_image, with_dead, with_reading }
+import ./drawn { middle_ring, ring_image, with_dead, with_signal }
 import ./flash
 import ./point { Point }
 import ./run
 
 fn sectors_in(image: Image) -> List<Sector> {
-  by_sector(ring.samples_along(middle_ring, image, cleaning.clean(image))).map(it => sector(it))
+  by_sector(ring.pixels_along(middle_ring, image, cleaning.clean(image))).map(it => sector(it))
 }
 
 fn stray_in(image: Image) -> Percent {
   hits = cleaning.clean(image)
-  samples = ring.samples_along(middle_ring, image, hits)
-  stray_light(middle_ring, hits, samples, ring.efficiency(samples) else panic("no pixel works"))
+  pixels = ring.pixels_along(middle_ring, image, hits)
+  stray_light(middle_ring, hits, pixels, ring.efficiency(pixels) else panic("no pixel works"))
 }
 
 // This covers the six sectors from twelve o'clock to three.
 fn is_top_right(point: Point) -> Bool { point.x >= 0.0 and point.y < 0.0 }
 
 // Seven pixels in the middle of the ring, with 700 photons in all.
-fn with_shower(image: Image) -> Image { with_reading(image, :light(100), it => it.length() < 1.5) }
+fn with_shower(image: Image) -> Image { with_signal(image, :light(100), it => it.length() < 1.5) }
 
 test "a whole ring is complete and has no stray light, bright or dim" {
   image = ring_image(middle_ring, each(0.5, 1.0))
@@ -29,7 +29,7 @@ test "a whole ring is complete and has no stray light, bright or dim" {
 }
 
 test "a dark quarter is a gap" {
-  sectors = sectors_in(with_reading(ring_image(middle_ring, 0.8), :light(0), is_top_right))
+  sectors = sectors_in(with_signal(ring_image(middle_ring, 0.8), :light(0), is_top_right))
   expect sectors == List.filled(6, Sector.gap) + List.filled(18, Sector.lit)
   expect completeness(sectors) == 75
 }
@@ -47,13 +47,13 @@ test "missing sectors count neither for a ring nor against it" {
 }
 
 fn doubt_in(image: Image) -> Percent? {
-  doubt(by_sector(ring.samples_along(middle_ring, image, cleaning.clean(image))))
+  doubt(by_sector(ring.pixels_along(middle_ring, image, cleaning.clean(image))))
 }
 
 test "a dark quarter with one dead pixel in each sector reads as complete, but is in doubt" {
-  var image = with_reading(ring_image(middle_ring, 0.8), :light(0), is_top_right)
-  for samples in by_sector(ring.samples_along(middle_ring, image, []))[..6] {
-    image[(samples.min_by(it => it.expected) else panic("a sector has pixels")).cell] = :dead
+  var image = with_signal(ring_image(middle_ring, 0.8), :light(0), is_top_right)
+  for pixels in by_sector(ring.pixels_along(middle_ring, image, []))[..6] {
+    image[(pixels.min_by(it => it.due) else panic("a sector has pixels")).cell] = :dead
   }
 
   expect completeness(sectors_in(image)) == 100
@@ -62,7 +62,7 @@ test "a dark quarter with one dead pixel in each sector reads as complete, but i
 
 test "there's no doubt about a ring that's only dead, or one that plainly misses the advice" {
   expect doubt_in(with_dead(ring_image(middle_ring, 0.8), is_top_right)) is none
-  expect doubt_in(with_reading(ring_image(middle_ring, 0.8), :light(0), is_top_right)) is none
+  expect doubt_in(with_signal(ring_image(middle_ring, 0.8), :light(0), is_top_right)) is none
   expect doubt([]) is none
 }
 
@@ -77,17 +77,17 @@ test "dead pixels on the ring don't make the stray light look larger" {
 }
 
 // A sector with one lit pixel that reads this efficiency, beside one that's dead.
-fn sector_reading(efficiency: Int, due_to_dead: Size = 0) -> List<Sample> {
-  lit = Sample {
+fn sector_reading(efficiency: Int, due_to_dead: Size = 0) -> List<RingPixel> {
+  lit = RingPixel {
     cell: camera.Cell { column: 0, row: 0 },
     sector: 0,
-    reading: :light(efficiency),
-    expected: 1_000_000,
+    signal: :light(efficiency),
+    due: 1_000_000,
     is_kept: true,
     glows_beside_dead: false,
   }
 
-  [lit, Sample { ..lit, reading: :dead, expected: due_to_dead, is_kept: false }]
+  [lit, RingPixel { ..lit, signal: :dead, due: due_to_dead, is_kept: false }]
 }
 
 test "the tallest bar is rounded to a tenth, with a half going up" {
@@ -105,13 +105,13 @@ test "a sector is a gap once more than half of all its light is past the edge, l
   // Working and dead pixels on the camera are due 1,000,000 between them.
   inside = each(
     sector_reading(800),
-    sector_reading(800, due_to_dead: 600_000).map(it => Sample { ..it, expected: 500_000 }),
+    sector_reading(800, due_to_dead: 600_000).map(it => RingPixel { ..it, due: 500_000 }),
     sector_reading(800, due_to_dead: 1_000_000)[1..].list(),
   )
 
-  outside = Sample { ..sector_reading(0)[0], is_kept: false, is_past_edge: true }
+  outside = RingPixel { ..sector_reading(0)[0], is_kept: false, is_past_edge: true }
   expect sector(inside + [outside]) == sector(inside) and sector(inside) != :gap
-  cut_off = inside + [Sample { ..outside, expected: 1_000_001 }]
+  cut_off = inside + [RingPixel { ..outside, due: 1_000_001 }]
   expect sector(cut_off) == :gap and brightness(cut_off) is none
 }
 
@@ -130,13 +130,13 @@ test "wherever a ring lies, it has gaps where it's off the camera and nowhere el
   var image = ring_image(circle, 0.8)
   for cell in rng.sample(camera.pixels(), 60) { image[cell] = :dead }
 
-  for index, samples in by_sector(ring.samples_along(circle, image, cleaning.clean(image))) {
+  for index, pixels in by_sector(ring.pixels_along(circle, image, cleaning.clean(image))) {
     distances = [0.0, 0.5, 1.0].map(part => {
       distance_outside(center + Point.polar(radius, (F64(index) + part) * tau / 24.0))
     })
 
-    if distances.all(it => it > 0.7) { expect sector(samples) == :gap }
-    if distances.all(it => it < 0.0) { expect sector(samples) != :gap }
+    if distances.all(it => it > 0.7) { expect sector(pixels) == :gap }
+    if distances.all(it => it < 0.0) { expect sector(pixels) != :gap }
   }
 }
 

@@ -1,6 +1,6 @@
 // What a muon's ring looks like through perfect mirrors, and how a real one compares.
 import math { tau }
-import ./camera { Cell, Image, Reading }
+import ./camera { Cell, Image, Signal }
 import ./circle { Circle }
 import ./cleaning { Hit }
 import ./point { Point }
@@ -18,13 +18,13 @@ pub const sector_count = 24
 // An efficiency in tenths of a percent. Stray light can push a ring's reading far past 100%.
 pub type Permille = Int where 0 <= it <= 9999
 
-// One pixel along a ring. `expected` is what perfect mirrors would give it, in thousandths of a
-// photon, and `is_kept` says whether cleaning kept it.
-pub data Sample {
+// One pixel along a ring. `due` is what perfect mirrors would give it, in thousandths of a photon,
+// and `is_kept` says whether cleaning kept it.
+pub data RingPixel {
   cell: Cell,
   sector: Int,
-  reading: Reading,
-  expected: Size,
+  signal: Signal,
+  due: Size,
   is_kept: Bool,
   glows_beside_dead: Bool,
   is_past_edge: Bool = false,
@@ -45,25 +45,25 @@ pub fn ideal_light(circle: Circle, point: Point) -> F64 {
 
 // The pixels along a circle. Light that fell past the camera's edge is lost, so a cell out there
 // reads zero.
-pub fn samples_along(circle: Circle, image: Image, hits: [Hit]) -> List<Sample> {
+pub fn pixels_along(circle: Circle, image: Image, hits: [Hit]) -> List<RingPixel> {
   // A dead pixel stays dead, and a working one has the light that it measured.
-  claim every sample in result {
-    if image.get(sample.cell) is some(reading) {
-      sample.reading == reading
+  claim every pixel in result {
+    if image.get(pixel.cell) is some(signal) {
+      pixel.signal == signal
     } else {
-      sample.reading == :light(0)
+      pixel.signal == :light(0)
     }
   }
 
-  claim every sample in result { sample.is_past_edge == not image.has(sample.cell) }
-  claim every sample in result { sample.is_kept == hits.any(hit => hit.cell == sample.cell) }
-  claim every sample in result {
-    sample.glows_beside_dead == cleaning.glows_beside_dead(image, sample.cell)
+  claim every pixel in result { pixel.is_past_edge == not image.has(pixel.cell) }
+  claim every pixel in result { pixel.is_kept == hits.any(hit => hit.cell == pixel.cell) }
+  claim every pixel in result {
+    pixel.glows_beside_dead == cleaning.glows_beside_dead(image, pixel.cell)
   }
 
   // Which pixels are on the ring, and what they're due, doesn't depend on whether they work.
   claim every cell: Cell {
-    result.any(sample => sample.cell == cell)
+    result.any(pixel => pixel.cell == cell)
       == (camera.is_within(cell, 2 * camera.reach) and circle.touches(cell.center()))
   }
 
@@ -71,18 +71,18 @@ pub fn samples_along(circle: Circle, image: Image, hits: [Hit]) -> List<Sample> 
     every earlier in 0..later { result[earlier].cell != result[later].cell }
   }
 
-  claim every sample in result {
-    sample.expected == light_due(circle, sample.cell)
-      and sample.sector == sector_of(sample.cell.center() - circle.center)
+  claim every pixel in result {
+    pixel.due == light_due(circle, pixel.cell)
+      and pixel.sector == sector_of(pixel.cell.center() - circle.center)
   }
 
   kept = Set.of(hits.map(hit => hit.cell))
   cells = camera.cells_within(2 * camera.reach).filter(cell => circle.touches(cell.center()))
-  cells.map(cell => Sample {
+  cells.map(cell => RingPixel {
     cell,
     sector: sector_of(cell.center() - circle.center),
-    reading: image.get(cell) else :light(0),
-    expected: light_due(circle, cell),
+    signal: image.get(cell) else :light(0),
+    due: light_due(circle, cell),
     is_kept: kept.has(cell),
     glows_beside_dead: cleaning.glows_beside_dead(image, cell),
     is_past_edge: not image.has(cell),
@@ -99,41 +99,38 @@ fn sector_of(offset: Point) -> Int {
   (offset.angle() / tau * F64(sector_count)).floor().to_int_clamped(0, sector_count - 1)
 }
 
-pub fn Sample.is_dead(self) -> Bool { @reading is :dead }
+pub fn RingPixel.is_dead(self) -> Bool { @signal is :dead }
 
 // The light that arrived, as a share of what perfect mirrors would give. A dead pixel is left out
 // of both amounts, and there's no answer if that leaves nothing to go by.
-pub fn efficiency(samples: [Sample]) -> Permille? {
-  claim (result is none) == samples.all(it => it.reading == :dead or it.expected == 0)
+pub fn efficiency(pixels: [RingPixel]) -> Permille? {
+  claim (result is none) == pixels.all(it => it.signal == :dead or it.due == 0)
 
-  expected = samples.sum(expected_if_working)
-  if expected == 0 { return none }
-  (samples.sum(light_if_working) * 1_000_000 / expected).clamp(0, 9999)
+  due = pixels.sum(due_if_working)
+  if due == 0 { return none }
+  (pixels.sum(light_if_working) * 1_000_000 / due).clamp(0, 9999)
 }
 
 // The two amounts that the efficiency compares, so a dead pixel is left out of both here too.
-pub fn photons(samples: [Sample]) -> Photons {
+pub fn photons(pixels: [RingPixel]) -> Photons {
   // Every working pixel counts, whether or not cleaning kept it.
-  claim result.caught == samples.sum(it => if it.reading is :light(light) { light } else { 0 })
+  claim result.caught == pixels.sum(it => if it.signal is :light(light) { light } else { 0 })
 
   // A dark pixel was still due its light. The total is rounded once, and a half goes up.
-  spec thousandths = samples.sum(it => if it.reading == :dead { 0 } else { it.expected })
+  spec thousandths = pixels.sum(it => if it.signal == :dead { 0 } else { it.due })
   claim 1000 * result.due - 500 <= thousandths < 1000 * result.due + 500
 
-  claim if efficiency(samples) is some(reading) { result.agree_with(reading) }
+  claim if efficiency(pixels) is some(reading) { result.agree_with(reading) }
 
-  Photons {
-    caught: samples.sum(light_if_working),
-    due: (samples.sum(expected_if_working) + 500) / 1000,
-  }
+  Photons { caught: pixels.sum(light_if_working), due: (pixels.sum(due_if_working) + 500) / 1000 }
 }
 
-fn light_if_working(sample: Sample) -> Int {
-  if sample.reading is :light(light) { light } else { 0 }
+fn light_if_working(pixel: RingPixel) -> Int {
+  if pixel.signal is :light(light) { light } else { 0 }
 }
 
-fn expected_if_working(sample: Sample) -> Int {
-  if sample.is_dead() { 0 } else { sample.expected }
+fn due_if_working(pixel: RingPixel) -> Int {
+  if pixel.is_dead() { 0 } else { pixel.due }
 }
 
 // Whether a student who divides caught by due gets this reading. Due may be half a photon out, and
@@ -144,20 +141,20 @@ pub spec fn Photons.agree_with(self, reading: Permille) -> Bool {
 }
 
 // A ring reads just as it would if its dead pixels didn't exist, and has the same photons.
-pub proof fn dead_pixels_are_missing(samples: [Sample], at: Int) {
-  require 0 <= at < samples.size, samples[at].reading == :dead
-  claim efficiency(samples) == efficiency(samples.without(at))
-  claim photons(samples) == photons(samples.without(at))
+pub proof fn dead_pixels_are_missing(pixels: [RingPixel], at: Int) {
+  require 0 <= at < pixels.size, pixels[at].signal == :dead
+  claim efficiency(pixels) == efficiency(pixels.without(at))
+  claim photons(pixels) == photons(pixels.without(at))
 }
 
 // Dead pixels never make the mirrors look worse. If each working pixel has the same share of its
 // light, the ring reads exactly that share, however many others are dead.
-pub proof fn dead_pixels_never_dim(samples: [Sample], share: Permille) {
-  require every sample in samples {
-    if sample.reading is :light(light) { light * 1_000_000 == share * sample.expected }
+pub proof fn dead_pixels_never_dim(pixels: [RingPixel], share: Permille) {
+  require every pixel in pixels {
+    if pixel.signal is :light(light) { light * 1_000_000 == share * pixel.due }
   }
 
-  claim if efficiency(samples) is some(found) { found == share }
+  claim if efficiency(pixels) is some(found) { found == share }
 
-  proof sum_scaled(samples, share, expected_if_working, it => 1_000_000 * light_if_working(it))
+  proof sum_scaled(pixels, share, due_if_working, it => 1_000_000 * light_if_working(it))
 }

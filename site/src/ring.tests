@@ -2,51 +2,51 @@ import ./camera { Cell }
 import ./drawn { middle_ring, ring_image, with_dead }
 
 fn read(circle: Circle, image: Image) -> Permille? {
-  efficiency(samples_along(circle, image, cleaning.clean(image)))
+  efficiency(pixels_along(circle, image, cleaning.clean(image)))
 }
 
 fn is_near(found: Permille?, wanted: Int) -> Bool { ((found else 0) - wanted).abs() <= 10 }
 
-fn sample(reading: Reading, photons: Size) -> Sample {
-  Sample {
+fn pixel(signal: Signal, photons: Size) -> RingPixel {
+  RingPixel {
     cell: Cell { column: 0, row: 0 },
     sector: 0,
-    reading,
-    expected: photons * 1000,
+    signal,
+    due: photons * 1000,
     is_kept: true,
     glows_beside_dead: false,
   }
 }
 
 test "efficiency is the light that came, over the light that was due" {
-  expect efficiency([sample(:light(9), 10), sample(:light(-1), 2), sample(:light(7), 8)]) == 750
+  expect efficiency([pixel(:light(9), 10), pixel(:light(-1), 2), pixel(:light(7), 8)]) == 750
 }
 
 test "a dark pixel lowers the efficiency, and a dead one doesn't" {
-  expect efficiency([sample(:light(8), 10), sample(:light(0), 10)]) == 400
-  expect efficiency([sample(:light(8), 10), sample(:dead, 10)]) == 800
+  expect efficiency([pixel(:light(8), 10), pixel(:light(0), 10)]) == 400
+  expect efficiency([pixel(:light(8), 10), pixel(:dead, 10)]) == 800
 }
 
 test "there's no efficiency without a working pixel" {
   expect efficiency([]) is none
-  expect efficiency([sample(:dead, 10)]) is none
+  expect efficiency([pixel(:dead, 10)]) is none
 }
 
 test "a dark pixel was due its photons, and a dead one wasn't" {
-  expect photons([sample(:light(8), 10), sample(:light(0), 10)]) == Photons { caught: 8, due: 20 }
-  expect photons([sample(:light(8), 10), sample(:dead, 10)]) == Photons { caught: 8, due: 10 }
+  expect photons([pixel(:light(8), 10), pixel(:light(0), 10)]) == Photons { caught: 8, due: 20 }
+  expect photons([pixel(:light(8), 10), pixel(:dead, 10)]) == Photons { caught: 8, due: 10 }
   expect photons([]) == Photons { caught: 0, due: 0 }
 }
 
 test "light is caught as it was measured, even if cleaning drops it or it's more than was due" {
-  dropped = [2, -1].map(light => Sample { ..sample(:light(light), 1), is_kept: false })
-  expect photons(dropped + [sample(:light(30), 10)]) == Photons { caught: 31, due: 12 }
+  dropped = [2, -1].map(light => RingPixel { ..pixel(:light(light), 1), is_kept: false })
+  expect photons(dropped + [pixel(:light(30), 10)]) == Photons { caught: 31, due: 12 }
 }
 
 test "what's due is rounded once, with a half going up" {
-  for (last, due) in [(1699, 2), (1700, 3)] {
-    samples = [400, 400, last].map(expected => Sample { ..sample(:light(1), 0), expected })
-    expect photons(samples).due == due
+  for (last, rounded) in [(1699, 2), (1700, 3)] {
+    pixels = [400, 400, last].map(due => RingPixel { ..pixel(:light(1), 0), due })
+    expect photons(pixels).due == rounded
   }
 }
 

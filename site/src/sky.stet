@@ -2,7 +2,7 @@
 import json { Json }
 import math { pi, tau }
 import random { Rng }
-import ./camera { Image, Reading }
+import ./camera { Image, Signal }
 import ./circle { Circle }
 import ./point { Point }
 import ./ring
@@ -149,10 +149,10 @@ test "every night has twelve whole rings among its twenty flashes" (seed: Seed, 
   expect Cause.all.map(cause => causes.count(it => it == cause)) == [12, 2, 2, 2, 1, 1]
 }
 
-test "a dead pixel has no reading, and every other pixel has one" (seed: Seed, cause: Cause) {
+test "a dead pixel has no light, and every other pixel has a number" (seed: Seed, cause: Cause) {
   var rng = random.new(seed)
   dead = run.dead_pixels(seed, 1)
   image = expose(edit rng, cause, 0.8, dead)
   expect image.size == 721 and dead.size >= 9
-  expect image.all((cell, reading) => (reading == :dead) == dead.has(cell))
+  expect image.all((cell, signal) => (signal == :dead) == dead.has(cell))
 }
