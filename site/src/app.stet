@@ -34,7 +34,7 @@ claim never uses logbook.Logbook.photons_of except [desk.photons_of]
 // Nor can it work them out again, by any chain of calls. package.stet has the rest of the seal.
 claim never uses sky.cause_of except [flash.observe, flash.example_of]
 claim never uses sky.expose except [flash.observe]
-claim never uses ring.efficiency except [flash.observe]
+claim never uses ring.reading except [flash.observe]
 claim never uses ring.photons except [flash.observe]
 claim never uses run.mirrors except [flash.observe, truth.revealed]
 

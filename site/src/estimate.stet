@@ -10,8 +10,8 @@ const usual_scatter = 30
 // A night is settled once its error is this small.
 pub const settled_error = 20
 
-// Both are in tenths of a percentage point, and `error` is the mean's standard error.
-pub data Estimate { efficiency: Permille, error: Int }
+// A night's mean reading and its standard error, both in tenths of a percentage point.
+pub data Estimate { mean: Permille, error: Int }
 
 pub fn Estimate.is_settled(self) -> Bool {
   claim result == (@error <= 20)
@@ -24,7 +24,7 @@ pub fn from_readings(readings: [Permille]) -> Estimate? {
 
   // It's the mean, rounded to the nearest tenth of a point, and each reading has the same weight.
   claim if result is some(found) {
-    2 * (found.efficiency * readings.size - readings.sum(it => it)).abs() <= readings.size
+    2 * (found.mean * readings.size - readings.sum(it => it)).abs() <= readings.size
   }
 
   // The error is the nearest whole number to the exact standard error, with a half going up.
@@ -44,7 +44,7 @@ pub fn from_readings(readings: [Permille]) -> Estimate? {
   error = rounded_root(max(spread, usual_scatter * usual_scatter * pairs), pairs * count)
   proof reaches_by_spread(readings, spread, 2 * error - 1)
   proof reaches_by_spread(readings, spread, 2 * error + 1)
-  Estimate { efficiency: (total + count / 2) / count, error }
+  Estimate { mean: (total + count / 2) / count, error }
 }
 
 // Whether the mean's standard error is at least `halves / 2`, for rings that scatter by three
@@ -100,7 +100,7 @@ fn rounded_root(above: Int, below: Int) -> Int {
 test "two rings give no estimate, and three do" {
   expect from_readings([]) is none
   expect from_readings([800, 800]) is none
-  expect from_readings([800, 810, 792]) == Estimate { efficiency: 801, error: 17 }
+  expect from_readings([800, 810, 792]) == Estimate { mean: 801, error: 17 }
 }
 
 test "rings that agree exactly still have an error, which shrinks as more are added" {
@@ -111,12 +111,12 @@ test "rings that agree exactly still have an error, which shrinks as more are ad
 test "a wild ring widens the error" {
   // These deviate by 100, 100 and 200, so the variance is 30,000, and a third of that is 100
   // squared.
-  expect from_readings([800, 800, 500]) == Estimate { efficiency: 700, error: 100 }
+  expect from_readings([800, 800, 500]) == Estimate { mean: 700, error: 100 }
 }
 
 test "an error just under a half is rounded down" {
   // Their standard error is 18.499. Measuring from the rounded mean, 801, would make it 18.5.
-  expect from_readings([748, 830, 805, 822]) == Estimate { efficiency: 801, error: 18 }
+  expect from_readings([748, 830, 805, 822]) == Estimate { mean: 801, error: 18 }
 }
 
 type NightOfReadings = List<Permille> where 3 <= it.size <= 20
@@ -130,6 +130,6 @@ test "the error is the textbook's" (readings: NightOfReadings) {
 }
 
 test "a night is settled at two points of error, and not above" {
-  expect Estimate { efficiency: 800, error: 20 }.is_settled()
-  expect not Estimate { efficiency: 800, error: 21 }.is_settled()
+  expect Estimate { mean: 800, error: 20 }.is_settled()
+  expect not Estimate { mean: 800, error: 21 }.is_settled()
 }

@@ -17,7 +17,7 @@ const ring_shade = 10.0
 const noise_scale = 18.0
 
 // A kept pixel's light compared with its own ring's. Since dim and bright rings get the same
-// shades, the picture doesn't give the efficiency away.
+// shades, the picture doesn't give the reading away.
 pub type Shade = Int where 0 <= it <= brightest_shade
 
 pub type Look = dead | noise(Shade) | ring(Shade) | stray(Shade)
@@ -28,8 +28,8 @@ pub data Pixel { cell: Cell, look: Look }
 pub data Stretch { sector: Sector, strength: F64? }
 
 // What the student isn't told until they've given their verdict. The photons are here because
-// dividing one by the other gives the efficiency.
-pub data Findings { efficiency: Permille, photons: Photons, cause: Cause }
+// dividing one by the other gives the reading.
+pub data Findings { reading: Permille, photons: Photons, cause: Cause }
 
 pub type Flash {
   pub readonly seed: Seed,
@@ -50,7 +50,7 @@ pub fn Flash.unseal(self) -> Findings { @findings }
 // Like a real telescope's trigger, this passes over any exposure that no circle can be fitted to.
 pub fn observe(seed: Seed, id: FlashId) -> Flash {
   claim result.seed == seed and result.id == id
-  claim result.unseal().photons.agree_with(result.unseal().efficiency)
+  claim result.unseal().photons.agree_with(result.unseal().reading)
 
   cause = sky.cause_of(seed, id)
   efficiency = F64(run.mirrors(seed).efficiency(id.night)) / 1000.0
@@ -81,12 +81,12 @@ fn analyze(seed: Seed, id: FlashId, cause: Cause, image: Image) -> Flash? {
     spec along = ring.pixels_along(flash.circle, image, kept)
     circle.fit(kept) is some(found)
       and identical(found, flash.circle)
-      and ring.efficiency(along) == flash.findings.efficiency
+      and ring.reading(along) == flash.findings.reading
       and ring.photons(along) == flash.findings.photons
       and flash.figures.stray_light
-        == quality.stray_light(flash.circle, kept, along, flash.findings.efficiency)
+        == quality.stray_light(flash.circle, kept, along, flash.findings.reading)
       and flash.doubt == quality.doubt(quality.by_sector(along))
-      and usual_efficiency(quality.by_sector(along)) is some(usual)
+      and usual_reading(quality.by_sector(along)) is some(usual)
       and flash.figures.tallest_bar == quality.tallest_bar(quality.by_sector(along), usual)
       and flash.stretches.size == ring.sector_count
       and every index, stretch in flash.stretches {
@@ -104,9 +104,9 @@ fn analyze(seed: Seed, id: FlashId, cause: Cause, image: Image) -> Flash? {
   hits = cleaning.clean(image)
   fitted = try circle.fit(hits)
   along = ring.pixels_along(fitted, image, hits)
-  efficiency = try ring.efficiency(along)
+  reading = try ring.reading(along)
   sectors = quality.by_sector(along)
-  usual = try usual_efficiency(sectors)
+  usual = try usual_reading(sectors)
   stretches = sectors.map(it => Stretch {
     sector: quality.sector(it),
     strength: quality.brightness(it).map(found => F64(found) / F64(usual)),
@@ -121,12 +121,12 @@ fn analyze(seed: Seed, id: FlashId, cause: Cause, image: Image) -> Flash? {
     stretches,
     figures: Figures {
       completeness: quality.completeness(stretches.map(it => it.sector)),
-      stray_light: quality.stray_light(fitted, hits, along, efficiency),
+      stray_light: quality.stray_light(fitted, hits, along, reading),
       tallest_bar: quality.tallest_bar(sectors, usual),
       has_doubt: doubt is not none,
     },
     doubt,
-    findings: Findings { efficiency, photons: ring.photons(along), cause },
+    findings: Findings { reading, photons: ring.photons(along), cause },
   }
 }
 
@@ -188,10 +188,10 @@ pub proof fn dead_pixels_make_no_gap(fitted: Circle, image: Image, mended: Image
   }
 }
 
-// The median efficiency of the lit sectors, which neither a gap nor a shower moves much.
-fn usual_efficiency(sectors: [List<RingPixel>]) -> Permille? {
+// The median reading of the lit sectors, which neither a gap nor a shower moves much.
+fn usual_reading(sectors: [List<RingPixel>]) -> Permille? {
   lit = sectors.filter(it => quality.sector(it) == :lit)
-  readings = lit.filter_map(it => ring.efficiency(it)).filter(it => it > 0).sorted()
+  readings = lit.filter_map(it => ring.reading(it)).filter(it => it > 0).sorted()
   readings.get(readings.size / 2)
 }
 

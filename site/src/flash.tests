@@ -19,9 +19,7 @@ fn survey() -> List<Flash> {
 }
 
 // How far a flash's reading is from the truth, in tenths of a point.
-fn Flash.error(self) -> Int {
-  @findings.efficiency - run.mirrors(@seed).efficiency(@id.night)
-}
+fn Flash.error(self) -> Int { @findings.reading - run.mirrors(@seed).efficiency(@id.night) }
 
 fn Flash.follows_advice(self) -> Bool {
   @figures.completeness >= quality.least_completeness
@@ -83,7 +81,7 @@ test "caught over due is the reading, give or take rounding" {
   for flash in flashes {
     caught = 1000.0 * F64(flash.findings.photons.caught)
     due = F64(flash.findings.photons.due)
-    expect caught / (due + 0.5) - 1.0 < F64(flash.findings.efficiency) <= caught / (due - 0.5)
+    expect caught / (due + 0.5) - 1.0 < F64(flash.findings.reading) <= caught / (due - 0.5)
   }
 }
 
@@ -187,7 +185,7 @@ test "each example is of its own kind" {
 test "a dim ring and a bright one look alike, though they read differently" {
   dim = analyzed(ring_image(middle_ring, 0.6))
   bright = analyzed(ring_image(middle_ring, 1.2))
-  expect bright.findings.efficiency - dim.findings.efficiency > 580
+  expect bright.findings.reading - dim.findings.reading > 580
   for index, pixel in dim.pixels {
     if pixel.look is :ring(shade) {
       expect bright.pixels[index].look is :ring(other) and (other - shade).abs() <= 1
@@ -229,7 +227,7 @@ test "a patch of dead pixels on a ring changes none of its figures" {
   expect flash.figures.completeness == 100
     and flash.doubt is none
     and flash.figures.stray_light == 0
-  expect (flash.findings.efficiency - 800).abs() <= 10
+  expect (flash.findings.reading - 800).abs() <= 10
 }
 
 test "a whole ring has no gap where its pixels glow, and only their partners are dead" {

@@ -23,7 +23,7 @@ pub type Entry {
   // version can't open a verdict without them.
   legacy_completeness: Percent,
   legacy_stray_light: Percent,
-  pub readonly efficiency: Permille,
+  pub readonly reading: Permille,
   pub readonly cause: Cause,
   // Keeping these spares the logbook and the trial from making the flash again.
   figures: Figures? = none,
@@ -35,6 +35,7 @@ pub type Entry {
 pub Entry is Json {
   legacy_completeness as "completeness"
   legacy_stray_light as "stray_light"
+  reading as "efficiency"
 }
 
 // This is none unless they were saved under today's rules.
@@ -98,8 +99,7 @@ pub fn Logbook.judge(edit self, flash: Flash, verdict: Verdict) -> Bool {
   // An accepted ring adds one reading to its own night. Nothing else changes any night's readings.
   claim every night: Night {
     spec is_added = result and verdict == :accepted and night == flash.id.night
-    @readings(night)
-      == old @readings(night) + if is_added { [flash.unseal().efficiency] } else { [] }
+    @readings(night) == old @readings(night) + if is_added { [flash.unseal().reading] } else { [] }
   }
 
   if flash.seed != @seed or @is_finished or @has_judged(flash.id) { return false }
@@ -112,7 +112,7 @@ spec fn records(entry: Entry, flash: Flash) -> Bool {
   entry.saved_figures() == flash.figures
     and entry.legacy_completeness == flash.figures.completeness
     and entry.legacy_stray_light == flash.figures.stray_light
-    and (entry.efficiency, entry.cause) == (flash.unseal().efficiency, flash.unseal().cause)
+    and (entry.reading, entry.cause) == (flash.unseal().reading, flash.unseal().cause)
 }
 
 fn entry_for(flash: Flash, verdict: Verdict, by_limits: Limits?) -> Entry {
@@ -122,7 +122,7 @@ fn entry_for(flash: Flash, verdict: Verdict, by_limits: Limits?) -> Entry {
     verdict,
     legacy_completeness: flash.figures.completeness,
     legacy_stray_light: flash.figures.stray_light,
-    efficiency: findings.efficiency,
+    reading: findings.reading,
     cause: findings.cause,
     figures: flash.figures,
     edition: quality.edition,
@@ -201,11 +201,11 @@ pub fn Logbook.readings(self, night: Night) -> List<Permille> {
 // The readings that ought to count toward a night. The claims use this and not `accepted_readings`,
 // so that a slip there can't change them too.
 pub spec fn counted(entries: [Entry], night: Night) -> [Permille] {
-  entries.filter(it => it.id.night == night and it.verdict == :accepted).map(it => it.efficiency)
+  entries.filter(it => it.id.night == night and it.verdict == :accepted).map(it => it.reading)
 }
 
 fn accepted_readings(entries: [Entry], night: Night) -> List<Permille> {
-  entries.filter(it => it.id.night == night and it.verdict == :accepted).map(it => it.efficiency)
+  entries.filter(it => it.id.night == night and it.verdict == :accepted).map(it => it.reading)
 }
 
 pub fn Logbook.estimate(self, night: Night) -> Estimate? {
@@ -213,7 +213,7 @@ pub fn Logbook.estimate(self, night: Night) -> Estimate? {
   claim result == estimate.from_readings(counted(@entries, night))
   claim (result is none) == (rings.size < 3)
   claim if result is some(found) {
-    2 * (found.efficiency * rings.size - rings.sum(it => it.efficiency)).abs() <= rings.size
+    2 * (found.mean * rings.size - rings.sum(it => it.reading)).abs() <= rings.size
   }
 
   estimate.from_readings(@readings(night))

@@ -7,7 +7,7 @@ test "a ring counts once, and its first verdict stands" {
   ring = flash.observe(7, first)
   expect book.judge(ring, :accepted)
   expect not book.judge(ring, :accepted) and not book.judge(ring, :rejected)
-  expect book.readings(1) == [ring.unseal().efficiency]
+  expect book.readings(1) == [ring.unseal().reading]
 }
 
 test "a flash from another run is refused, and so is any once the run is finished" {
@@ -21,16 +21,16 @@ test "a flash from another run is refused, and so is any once the run is finishe
 test "neither rejected rings nor other nights' rings make up the three" {
   book = logbook_of(accepted(1, [800, 820]) + rejected(1, 5) + accepted(2, [700, 710, 720]))
   expect book.estimate(1) is none
-  expect book.estimate(2) == Estimate { efficiency: 710, error: 17 }
+  expect book.estimate(2) == Estimate { mean: 710, error: 17 }
 }
 
 test "an effect is the one that its verdict had at the time" {
   book = logbook_of(accepted(1, [800, 810, 820]) + rejected(1, 1) + accepted(1, [850]))
-  three = Estimate { efficiency: 810, error: 17 }
+  three = Estimate { mean: 810, error: 17 }
   effects = [3, 4, 5].filter_map(number => book.effect_of(FlashId { night: 1, number }))
   expect effects.map(it => it.rings) == [3, 3, 4]
   expect effects.map(it => it.before) == [none, three, three]
-  expect effects.map(it => it.after) == [three, three, Estimate { efficiency: 820, error: 15 }]
+  expect effects.map(it => it.after) == [three, three, Estimate { mean: 820, error: 15 }]
   expect book.effect_of(FlashId { night: 1, number: 6 }) is none
 }
 
@@ -78,8 +78,8 @@ test "limits judge the rest in order, and the result is saved whole" {
   expect book.entries.count(it => it.by_limits == strict) == 180
   expect book.entries.count(it => it.verdict == :accepted) == 105
   expect book.estimate(1) is none
-  expect book.estimate(2) == Estimate { efficiency: 833, error: 9 }
-  expect book.estimate(5) == Estimate { efficiency: 658, error: 11 }
+  expect book.estimate(2) == Estimate { mean: 833, error: 9 }
+  expect book.estimate(5) == Estimate { mean: 658, error: 11 }
   expect json.try_decode<Logbook>(json.encode(book)) == book
 }
 

@@ -74,8 +74,8 @@ pub fn axis(nights: [Column]) -> Axis {
   var low = 600, high = 1000
   for night in nights {
     found = night.estimate else continue
-    low = min(low, found.efficiency - found.error)
-    high = max(high, found.efficiency + found.error)
+    low = min(low, found.mean - found.error)
+    high = max(high, found.mean + found.error)
   }
 
   Axis { low: low.floor_div(100) * 100, high: high.ceil_div(100) * 100 }

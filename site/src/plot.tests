@@ -27,7 +27,6 @@ test "every error bar fits, with no more than seven ticks" (readings: List<Permi
   range = axis(nights)
   expect range.ticks().size <= 7
   if nights[0].estimate is some(found) {
-    expect range.low <= found.efficiency - found.error
-      and found.efficiency + found.error <= range.high
+    expect range.low <= found.mean - found.error and found.mean + found.error <= range.high
   }
 }

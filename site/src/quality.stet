@@ -71,9 +71,9 @@ pub proof fn stays_cut_off(seen: [RingPixel], real: [RingPixel], index: Int) {
 pub fn brightness(pixels: [RingPixel]) -> Permille? {
   spec due_to_dead = pixels.sum(it => if it.signal == :dead { it.due } else { 0 })
   spec can_tell = sector(pixels) == :lit and 2 * due_to_dead < pixels.sum(it => it.due)
-  claim result == if can_tell { ring.efficiency(pixels) } else { none }
+  claim result == if can_tell { ring.reading(pixels) } else { none }
 
-  if sector(pixels) == :lit and is_mostly_working(pixels) { ring.efficiency(pixels) } else { none }
+  if sector(pixels) == :lit and is_mostly_working(pixels) { ring.reading(pixels) } else { none }
 }
 
 // The brightest sector against the `usual` one, in tenths. A sector that has no brightness is drawn
@@ -166,20 +166,15 @@ fn is_seen_dark(pixels: [RingPixel]) -> Bool {
 }
 
 // The share of the flash's light that's off the ring. The ring's own light is worked out from its
-// efficiency, since adding up its pixels would count the dead ones as dark.
-pub fn stray_light(
-  circle: Circle,
-  hits: [Hit],
-  pixels: [RingPixel],
-  efficiency: Permille,
-) -> Percent {
+// reading, since adding up its pixels would count the dead ones as dark.
+pub fn stray_light(circle: Circle, hits: [Hit], pixels: [RingPixel], reading: Permille) -> Percent {
   spec off_ring = hits.sum(hit => if circle.touches(hit.cell.center()) { 0 } else { hit.light })
-  spec whole_ring = pixels.sum(pixel => pixel.due) * efficiency / 1_000_000
+  spec whole_ring = pixels.sum(pixel => pixel.due) * reading / 1_000_000
   claim result == if off_ring == 0 { 0 } else { 100 * off_ring / (off_ring + whole_ring) }
 
   stray = hits.filter(hit => not circle.touches(hit.cell.center())).sum(hit => hit.light)
   if stray == 0 { return 0 }
-  on_ring = pixels.sum(pixel => pixel.due) * efficiency / 1_000_000
+  on_ring = pixels.sum(pixel => pixel.due) * reading / 1_000_000
   100 * stray / (stray + on_ring)
 }
 
@@ -202,7 +197,7 @@ pub proof fn dead_pixels_add_no_stray_light(
       and (pixel.signal == :dead or pixel.signal == working[index].signal)
   }
 
-  claim if ring.efficiency(damaged) is some(found)
+  claim if ring.reading(damaged) is some(found)
       and stray_light(circle, hits, damaged, found) returns shown
       and stray_light(circle, hits, working, share) returns fair {
     shown == fair

@@ -13,7 +13,7 @@ fn sectors_in(image: Image) -> List<Sector> {
 fn stray_in(image: Image) -> Percent {
   hits = cleaning.clean(image)
   pixels = ring.pixels_along(middle_ring, image, hits)
-  stray_light(middle_ring, hits, pixels, ring.efficiency(pixels) else panic("no pixel works"))
+  stray_light(middle_ring, hits, pixels, ring.reading(pixels) else panic("no pixel works"))
 }
 
 // This covers the six sectors from twelve o'clock to three.
@@ -76,12 +76,12 @@ test "dead pixels on the ring don't make the stray light look larger" {
   expect 39 <= stray_in(with_shower(with_dead(ring_image(middle_ring, 0.8), is_top_right))) <= 40
 }
 
-// A sector with one lit pixel that reads this efficiency, beside one that's dead.
-fn sector_reading(efficiency: Int, due_to_dead: Size = 0) -> List<RingPixel> {
+// A sector with one lit pixel that has this reading, beside one that's dead.
+fn lit_sector(reading: Int, due_to_dead: Size = 0) -> List<RingPixel> {
   lit = RingPixel {
     cell: camera.Cell { column: 0, row: 0 },
     sector: 0,
-    signal: :light(efficiency),
+    signal: :light(reading),
     due: 1_000_000,
     is_kept: true,
     glows_beside_dead: false,
@@ -91,25 +91,25 @@ fn sector_reading(efficiency: Int, due_to_dead: Size = 0) -> List<RingPixel> {
 }
 
 test "the tallest bar is rounded to a tenth, with a half going up" {
-  expect tallest_bar([sector_reading(800), sector_reading(1159)], 800) == 14
-  expect tallest_bar([sector_reading(1160), sector_reading(800)], 800) == 15
+  expect tallest_bar([lit_sector(800), lit_sector(1159)], 800) == 14
+  expect tallest_bar([lit_sector(1160), lit_sector(800)], 800) == 15
 }
 
 test "a dashed bar is never the tallest, even if no bar is solid" {
-  dashed = sector_reading(4000, due_to_dead: 1_000_000)
-  expect tallest_bar([dashed, sector_reading(800)], 800) == 10
+  dashed = lit_sector(4000, due_to_dead: 1_000_000)
+  expect tallest_bar([dashed, lit_sector(800)], 800) == 10
   expect tallest_bar([dashed], 800) is none
 }
 
 test "a sector is a gap once more than half of all its light is past the edge, lit or not" {
   // Working and dead pixels on the camera are due 1,000,000 between them.
   inside = each(
-    sector_reading(800),
-    sector_reading(800, due_to_dead: 600_000).map(it => RingPixel { ..it, due: 500_000 }),
-    sector_reading(800, due_to_dead: 1_000_000)[1..].list(),
+    lit_sector(800),
+    lit_sector(800, due_to_dead: 600_000).map(it => RingPixel { ..it, due: 500_000 }),
+    lit_sector(800, due_to_dead: 1_000_000)[1..].list(),
   )
 
-  outside = RingPixel { ..sector_reading(0)[0], is_kept: false, is_past_edge: true }
+  outside = RingPixel { ..lit_sector(0)[0], is_kept: false, is_past_edge: true }
   expect sector(inside + [outside]) == sector(inside) and sector(inside) != :gap
   cut_off = inside + [RingPixel { ..outside, due: 1_000_001 }]
   expect sector(cut_off) == :gap and brightness(cut_off) is none

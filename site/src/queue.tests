@@ -45,7 +45,6 @@ test "a careful student settles every night close to the truth" {
 
   expect book.entries.size < 100
   for night in run.nights() {
-    expect ((book.estimate(night)?.efficiency else 0) - run.mirrors(seed).efficiency(night)).abs()
-      < 60
+    expect ((book.estimate(night)?.mean else 0) - run.mirrors(seed).efficiency(night)).abs() < 60
   }
 }

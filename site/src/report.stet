@@ -23,30 +23,30 @@ pub fn tally(book: Logbook, is_by_limits: Bool) -> Tally {
 pub fn limits_used(book: Logbook) -> Limits? { (try book.entries.last()).by_limits }
 
 // A night that has an estimate, in a run whose truth is known.
-pub data Measured { night: Night, efficiency: Permille, truth: Permille }
+pub data Measured { night: Night, mean: Permille, truth: Permille }
 
 // The share of the light that the mirrors lost. Accepting bad rings can put a night above 100%.
-pub fn Measured.loss(self) -> Int { max(1000 - @efficiency, 0) }
+pub fn Measured.loss(self) -> Int { max(1000 - @mean, 0) }
 
 pub fn measured(nights: [Column]) -> List<Measured> {
   nights.filter_map(it => Measured {
     night: it.night,
-    efficiency: (try it.estimate).efficiency,
+    mean: (try it.estimate).mean,
     truth: try it.truth,
   })
 }
 
-pub fn dimmest(nights: [Measured]) -> Measured? { nights.min_by(it => it.efficiency) }
+pub fn dimmest(nights: [Measured]) -> Measured? { nights.min_by(it => it.mean) }
 
 // How far the estimates are from the truth on average, in either direction.
 pub fn average_miss(nights: [Measured]) -> Int? {
   if nights.is_empty() { return none }
-  (nights.sum(it => (it.efficiency - it.truth).abs()) + nights.size / 2) / nights.size
+  (nights.sum(it => (it.mean - it.truth).abs()) + nights.size / 2) / nights.size
 }
 
 // How far the chart moves as this night begins. It takes an estimate on both sides.
 pub fn change_on(nights: [Measured], night: Night) -> Int? {
   before = try nights.first_where(it => it.night == night - 1)
   after = try nights.first_where(it => it.night == night)
-  after.efficiency - before.efficiency
+  after.mean - before.mean
 }

@@ -1,7 +1,7 @@
 const sample: List<Measured> = [
-  Measured { night: 1, efficiency: 850, truth: 830 },
-  Measured { night: 2, efficiency: 700, truth: 711 },
-  Measured { night: 4, efficiency: 1040, truth: 820 },
+  Measured { night: 1, mean: 850, truth: 830 },
+  Measured { night: 2, mean: 700, truth: 711 },
+  Measured { night: 4, mean: 1040, truth: 820 },
 ]
 
 expect dimmest(sample)?.night == 2

@@ -15,7 +15,8 @@ const blur = 0.45
 // The ring is divided like a clock's face, with two sectors to an hour.
 pub const sector_count = 24
 
-// An efficiency in tenths of a percent. Stray light can push a ring's reading far past 100%.
+// A share of the light that was due, in tenths of a percent. The mirrors' real share is their
+// efficiency, and one ring's is its reading, which stray light can push far past 100%.
 pub type Permille = Int where 0 <= it <= 9999
 
 // One pixel along a ring. `due` is what perfect mirrors would give it, in thousandths of a photon,
@@ -103,7 +104,7 @@ pub fn RingPixel.is_dead(self) -> Bool { @signal is :dead }
 
 // The light that arrived, as a share of what perfect mirrors would give. A dead pixel is left out
 // of both amounts, and there's no answer if that leaves nothing to go by.
-pub fn efficiency(pixels: [RingPixel]) -> Permille? {
+pub fn reading(pixels: [RingPixel]) -> Permille? {
   claim (result is none) == pixels.all(it => it.signal == :dead or it.due == 0)
 
   due = pixels.sum(due_if_working)
@@ -111,7 +112,7 @@ pub fn efficiency(pixels: [RingPixel]) -> Permille? {
   (pixels.sum(light_if_working) * 1_000_000 / due).clamp(0, 9999)
 }
 
-// The two amounts that the efficiency compares, so a dead pixel is left out of both here too.
+// The two amounts that the reading compares, so a dead pixel is left out of both here too.
 pub fn photons(pixels: [RingPixel]) -> Photons {
   // Every working pixel counts, whether or not cleaning kept it.
   claim result.caught == pixels.sum(it => if it.signal is :light(light) { light } else { 0 })
@@ -120,7 +121,7 @@ pub fn photons(pixels: [RingPixel]) -> Photons {
   spec thousandths = pixels.sum(it => if it.signal == :dead { 0 } else { it.due })
   claim 1000 * result.due - 500 <= thousandths < 1000 * result.due + 500
 
-  claim if efficiency(pixels) is some(reading) { result.agree_with(reading) }
+  claim if reading(pixels) is some(found) { result.agree_with(found) }
 
   Photons { caught: pixels.sum(light_if_working), due: (pixels.sum(due_if_working) + 500) / 1000 }
 }
@@ -143,7 +144,7 @@ pub spec fn Photons.agree_with(self, reading: Permille) -> Bool {
 // A ring reads just as it would if its dead pixels didn't exist, and has the same photons.
 pub proof fn dead_pixels_are_missing(pixels: [RingPixel], at: Int) {
   require 0 <= at < pixels.size, pixels[at].signal == :dead
-  claim efficiency(pixels) == efficiency(pixels.without(at))
+  claim reading(pixels) == reading(pixels.without(at))
   claim photons(pixels) == photons(pixels.without(at))
 }
 
@@ -154,7 +155,7 @@ pub proof fn dead_pixels_never_dim(pixels: [RingPixel], share: Permille) {
     if pixel.signal is :light(light) { light * 1_000_000 == share * pixel.due }
   }
 
-  claim if efficiency(pixels) is some(found) { found == share }
+  claim if reading(pixels) is some(found) { found == share }
 
   proof sum_scaled(pixels, share, due_if_working, it => 1_000_000 * light_if_working(it))
 }

@@ -2,7 +2,7 @@ import ./camera { Cell }
 import ./drawn { middle_ring, ring_image, with_dead }
 
 fn read(circle: Circle, image: Image) -> Permille? {
-  efficiency(pixels_along(circle, image, cleaning.clean(image)))
+  reading(pixels_along(circle, image, cleaning.clean(image)))
 }
 
 fn is_near(found: Permille?, wanted: Int) -> Bool { ((found else 0) - wanted).abs() <= 10 }
@@ -18,18 +18,18 @@ fn pixel(signal: Signal, photons: Size) -> RingPixel {
   }
 }
 
-test "efficiency is the light that came, over the light that was due" {
-  expect efficiency([pixel(:light(9), 10), pixel(:light(-1), 2), pixel(:light(7), 8)]) == 750
+test "a reading is the light that came, over the light that was due" {
+  expect reading([pixel(:light(9), 10), pixel(:light(-1), 2), pixel(:light(7), 8)]) == 750
 }
 
-test "a dark pixel lowers the efficiency, and a dead one doesn't" {
-  expect efficiency([pixel(:light(8), 10), pixel(:light(0), 10)]) == 400
-  expect efficiency([pixel(:light(8), 10), pixel(:dead, 10)]) == 800
+test "a dark pixel lowers the reading, and a dead one doesn't" {
+  expect reading([pixel(:light(8), 10), pixel(:light(0), 10)]) == 400
+  expect reading([pixel(:light(8), 10), pixel(:dead, 10)]) == 800
 }
 
-test "there's no efficiency without a working pixel" {
-  expect efficiency([]) is none
-  expect efficiency([pixel(:dead, 10)]) is none
+test "there's no reading without a working pixel" {
+  expect reading([]) is none
+  expect reading([pixel(:dead, 10)]) is none
 }
 
 test "a dark pixel was due its photons, and a dead one wasn't" {
@@ -55,7 +55,7 @@ test "perfect mirrors give thirty photons for each pixel's length of ring" {
   expect (total / (tau * middle_ring.radius) - 30.0).abs() < 0.3
 }
 
-test "small and large rings give the same efficiency" {
+test "small and large rings give the same reading" {
   radius = each(6.0, 6.7, 7.6)
   circle = Circle { center: Point { x: 1.2, y: 0.4 }, radius }
   expect is_near(read(circle, ring_image(circle, 0.8)), 800)

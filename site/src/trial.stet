@@ -51,11 +51,11 @@ fn column(flashes: [Judged], tried: Limits, mirrors: Mirrors?, night: Night) -> 
   spec rings = flashes.filter(it => it.entry.id.night == night and tried.passes(it.figures))
   claim result.night == night and result.accepted == rings.size
   claim result.judged == flashes.count(it => it.entry.id.night == night)
-  claim result.estimate == estimate.from_readings(rings.map(it => it.entry.efficiency))
+  claim result.estimate == estimate.from_readings(rings.map(it => it.entry.reading))
   claim if rings.size < 3 {
     result.estimate is none and result.dots.is_empty()
   } else {
-    result.estimate is not none and result.dots == rings.map(it => it.entry.efficiency)
+    result.estimate is not none and result.dots == rings.map(it => it.entry.reading)
   }
 
   claim (result.truth is none) == (mirrors is none)
@@ -65,7 +65,7 @@ fn column(flashes: [Judged], tried: Limits, mirrors: Mirrors?, night: Night) -> 
   plot.column_of(
     night,
     flashes.count(it => it.entry.id.night == night),
-    passing.map(it => it.entry.efficiency),
+    passing.map(it => it.entry.reading),
     mirrors,
   )
 }

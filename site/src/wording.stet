@@ -14,7 +14,7 @@ pub fn times(tenths: Int) -> Text { "{points(tenths)}×" }
 
 pub fn tallest_bar(tenths: Int?) -> Text { tenths.map(it => times(it)) else "none" }
 
-pub fn with_error(found: Estimate) -> Text { "{points(found.efficiency)} ± {percent(found.error)}" }
+pub fn with_error(found: Estimate) -> Text { "{points(found.mean)} ± {percent(found.error)}" }
 
 pub fn miss(tenths: Int?) -> Text { tenths.map(it => "{points(it)} points") else "No estimates" }
 

@@ -10,14 +10,14 @@ import ./sky { Cause }
 
 pub const seed = 7
 
-pub data Line { night: Night, verdict: Verdict, efficiency: Permille }
+pub data Line { night: Night, verdict: Verdict, reading: Permille }
 
 pub fn accepted(night: Night, readings: [Permille]) -> List<Line> {
-  readings.map(efficiency => Line { night, verdict: :accepted, efficiency })
+  readings.map(reading => Line { night, verdict: :accepted, reading })
 }
 
 pub fn rejected(night: Night, count: Size) -> List<Line> {
-  List.filled(count, Line { night, verdict: :rejected, efficiency: 300 })
+  List.filled(count, Line { night, verdict: :rejected, reading: 300 })
 }
 
 // Three rings that agree on every night, which gives each an error of 1.7 points.
@@ -44,7 +44,7 @@ pub fn logbook_text(lines: [Line]) -> Text {
   for line in lines {
     number = run.FlashNumber.of(entries.count(it => it.id.night == line.night) + 1) else continue
     id = FlashId { night: line.night, number }
-    entries.push(Saved { id, verdict: line.verdict, efficiency: line.efficiency })
+    entries.push(Saved { id, verdict: line.verdict, efficiency: line.reading })
   }
 
   save_of(entries)
@@ -79,7 +79,7 @@ pub fn earlier_save(shown: [Figures]) -> Text {
       verdict: :rejected,
       completeness: figures.completeness,
       stray_light: figures.stray_light,
-      efficiency: findings.efficiency,
+      efficiency: findings.reading,
       cause: findings.cause,
       figures,
     }

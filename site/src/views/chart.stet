@@ -66,13 +66,13 @@ view Marks(night: Column, axis: Axis) {
 }
 
 view Result(found: Estimate, axis: Axis) {
-  bottom = axis.height_of(found.efficiency - found.error)
-  top = axis.height_of(found.efficiency + found.error)
+  bottom = axis.height_of(found.mean - found.error)
+  top = axis.height_of(found.mean + found.error)
 
   <div class="error-bar" style.bottom="{bottom}%" style.top="{100.0 - top}%"></div>
-  <div class="mean" style.bottom="{axis.height_of(found.efficiency)}%"></div>
+  <div class="mean" style.bottom="{axis.height_of(found.mean)}%"></div>
   <div class="figure">
-    <b>{wording.points(found.efficiency)}</b>
+    <b>{wording.points(found.mean)}</b>
     <small>"±{wording.points(found.error)}"</small>
   </div>
 }

@@ -24,7 +24,7 @@ test "words that say which way a kind of flash errs allow for every flash of tha
   for seed in u32(1)..=20 {
     for id in run.flashes() {
       findings = flash.observe(seed, id).unseal()
-      is_dim = findings.efficiency < run.mirrors(seed).efficiency(id.night)
+      is_dim = findings.reading < run.mirrors(seed).efficiency(id.night)
       for words in [wording.cause_story(findings.cause), signs(findings.cause)] {
         if words.contains("too dim") or words.contains("too bright") {
           expect words.contains(if is_dim { "too dim" } else { "too bright" })

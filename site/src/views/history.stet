@@ -20,7 +20,7 @@ data Row {
   judged: Text,
   completeness: Int,
   stray_light: Int,
-  efficiency: Int,
+  reading: Int,
   cause: Text,
   call: Text,
 }
@@ -40,7 +40,7 @@ fn row_of(order: Int, judged: Judged) -> Row {
     judged: if entry.by_limits is none { "By hand" } else { "By limits" },
     completeness: figures.completeness,
     stray_light: figures.stray_light,
-    efficiency: entry.efficiency,
+    reading: entry.reading,
     cause: wording.cause_name(entry.cause),
     call: if entry.is_good_call() { "Good call" } else { "Mistake" },
   }
@@ -58,7 +58,7 @@ pub view History() {
     data_table.column("judged", "Judged", filter: true),
     data_table.column("completeness", "Completeness"),
     data_table.column("stray_light", "Stray light"),
-    data_table.column("efficiency", "Reading"),
+    data_table.column("reading", "Reading"),
     data_table.column("cause", "What it was", filter: true),
     data_table.column("call", "Call", filter: true),
   ]
@@ -81,7 +81,7 @@ pub view History() {
           "name" => <button class="link" on.click={@opened = row.id()}>{row.name}</button>
           "completeness" => "{row.completeness}%"
           "stray_light" => "{row.stray_light}%"
-          "efficiency" => "{wording.percent(row.efficiency)}"
+          "reading" => "{wording.percent(row.reading)}"
           "call" => <span class="badge" class.danger={row.call == "Mistake"}>{row.call}</span>
           else => "{@table.cell_text(row, field)}"
         }

@@ -18,7 +18,7 @@ pub view Outcome(effect: Effect) {
 
   <div class="outcome revealed {entry.verdict.name}">
     <h3>"{wording.verdict(entry.verdict)}. This ring reads"</h3>
-    <strong class="reading">{wording.percent(entry.efficiency)}</strong>
+    <strong class="reading">{wording.percent(entry.reading)}</strong>
     <small>"of the light that perfect mirrors would give"</small>
     <p class="effect">{wording.effect(effect)}</p>
     <p class="cause" class.mistaken={not entry.is_good_call()}>
