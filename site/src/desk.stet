@@ -82,6 +82,6 @@ pub fn set_limit(limit: Limit, typed: Str) -> Bool {
   saves.change_limits(it => it.set(limit, typed)) == true
 }
 
-pub fn leave_out_doubtful(is_left_out: Bool) {
-  _ = saves.change_limits(it => it.leaves_out_doubtful = is_left_out)
+pub fn leave_out_question_marks(is_left_out: Bool) {
+  _ = saves.change_limits(it => it.leaves_out_question_marks = is_left_out)
 }

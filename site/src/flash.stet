@@ -39,10 +39,10 @@ pub type Flash {
   pub readonly stretches: List<Stretch>,
   pub readonly figures: Figures,
   // How low the completeness could be, if it has a question mark. A verdict doesn't save this.
-  pub readonly doubt: Percent?,
+  pub readonly lowest_completeness: Percent?,
   findings: Findings,
 }
-  claim @figures.has_doubt == (@doubt is not none)
+  claim @figures.has_question_mark == (@lowest_completeness is not none)
 
 // This is the only way to a flash's findings.
 pub fn Flash.unseal(self) -> Findings { @findings }
@@ -85,7 +85,7 @@ fn analyze(seed: Seed, id: FlashId, cause: Cause, image: Image) -> Flash? {
       and ring.photons(along) == flash.findings.photons
       and flash.figures.stray_light
         == quality.stray_light(flash.circle, kept, along, flash.findings.reading)
-      and flash.doubt == quality.doubt(quality.by_sector(along))
+      and flash.lowest_completeness == quality.lowest_completeness(quality.by_sector(along))
       and usual_reading(quality.by_sector(along)) is some(usual)
       and flash.figures.tallest_bar == quality.tallest_bar(quality.by_sector(along), usual)
       and flash.stretches.size == ring.sector_count
@@ -112,7 +112,7 @@ fn analyze(seed: Seed, id: FlashId, cause: Cause, image: Image) -> Flash? {
     strength: quality.brightness(it).map(found => F64(found) / F64(usual)),
   })
 
-  doubt = quality.doubt(sectors)
+  lowest_completeness = quality.lowest_completeness(sectors)
   Flash {
     seed,
     id,
@@ -123,9 +123,9 @@ fn analyze(seed: Seed, id: FlashId, cause: Cause, image: Image) -> Flash? {
       completeness: quality.completeness(stretches.map(it => it.sector)),
       stray_light: quality.stray_light(fitted, hits, along, reading),
       tallest_bar: quality.tallest_bar(sectors, usual),
-      has_doubt: doubt is not none,
+      has_question_mark: lowest_completeness is not none,
     },
-    doubt,
+    lowest_completeness,
     findings: Findings { reading, photons: ring.photons(along), cause },
   }
 }

@@ -22,8 +22,8 @@ fn survey() -> List<Flash> {
 fn Flash.error(self) -> Int { @findings.reading - run.mirrors(@seed).efficiency(@id.night) }
 
 fn Flash.follows_advice(self) -> Bool {
-  @figures.completeness >= quality.least_completeness
-    and @figures.stray_light <= quality.most_stray_light
+  @figures.completeness >= quality.advised_completeness
+    and @figures.stray_light <= quality.advised_stray_light
 }
 
 fn mean_error(flashes: [Flash]) -> Int { flashes.sum(it => it.error()) / flashes.size }
@@ -36,7 +36,8 @@ test "whole rings read true, scatter by three points, and nearly all pass the ad
   whole = survey().filter(it => it.findings.cause == :whole)
   expect mean_error(whole).abs() <= 4
   expect 27 <= (whole.sum(it => it.error().pow(2)) / whole.size).isqrt() <= 33
-  expect whole.count(it => it.follows_advice() and it.doubt is none) >= whole.size * 97 / 100
+  expect whole.count(it => it.follows_advice() and it.lowest_completeness is none)
+    >= whole.size * 97 / 100
 }
 
 test "whole rings read true where dead pixels hide a sector" {
@@ -132,15 +133,15 @@ test "dead pixels raise a broken arc's completeness, but don't get it a check ma
   expect arcs.count(((_, twin)) => twin.follows_advice()) == 12
 
   passing = arcs.filter(((seen, _)) => seen.follows_advice())
-  checked = passing.filter(((seen, _)) => seen.doubt is none)
+  checked = passing.filter(((seen, _)) => seen.lowest_completeness is none)
   expect (passing.size, checked.size) == (46, 5)
   expect checked.all(((_, twin)) => twin.follows_advice())
 }
 
-test "dead pixels give no whole ring a doubt, a bump or a dip" {
+test "dead pixels give no whole ring a question mark, a bump or a dip" {
   set_time_limit(120s)
   for (seen, twin) in twins(:whole) {
-    expect seen.doubt is none
+    expect seen.lowest_completeness is none
 
     // A usual bar is 1 high, and a shower's is 2 or more.
     for index, stretch in seen.stretches {
@@ -162,14 +163,18 @@ test "stray light that lands on dead pixels lets a few more showers pass the adv
   expect passing.count(((seen, _)) => seen.stretches.any(it => (it.strength else 0.0) > 2.0)) == 195
 }
 
-test "an arc whose whole break is in missing sectors is in doubt" {
+test "an arc whose whole break is in missing sectors has a question mark" {
   arc = observe(110, FlashId { night: 8, number: 7 })
-  expect arc.findings.cause == :arc and arc.figures.completeness == 100 and arc.doubt == 87
+  expect arc.findings.cause == :arc
+    and arc.figures.completeness == 100
+    and arc.lowest_completeness == 87
 }
 
 test "dead pixels can hide an arc's whole break, with no question mark" {
   arc = observe(236, FlashId { night: 2, number: 5 })
-  expect arc.findings.cause == :arc and arc.figures.completeness == 100 and arc.doubt is none
+  expect arc.findings.cause == :arc
+    and arc.figures.completeness == 100
+    and arc.lowest_completeness is none
 }
 
 test "a flash is the same whenever it's made" (seed: Seed, id: FlashId) {
@@ -225,7 +230,7 @@ test "a patch of dead pixels on a ring changes none of its figures" {
   expect flash.pixels.count(it => it.look == :dead) >= 14
   expect flash.circle.center.length() < 0.05 and (flash.circle.radius - 7.0).abs() < 0.05
   expect flash.figures.completeness == 100
-    and flash.doubt is none
+    and flash.lowest_completeness is none
     and flash.figures.stray_light == 0
   expect (flash.findings.reading - 800).abs() <= 10
 }
@@ -233,5 +238,5 @@ test "a patch of dead pixels on a ring changes none of its figures" {
 test "a whole ring has no gap where its pixels glow, and only their partners are dead" {
   whole = observe(103, FlashId { night: 4, number: 17 })
   expect whole.findings.cause == :whole
-  expect (whole.figures.completeness, whole.doubt) == (100, none)
+  expect (whole.figures.completeness, whole.lowest_completeness) == (100, none)
 }

@@ -5,18 +5,20 @@ import ./quality { Figures, Percent }
 // A limit on the tallest bar, in tenths.
 pub type BarLimit = Int where 10 <= it <= 99
 
-pub data Limits is Json {
+pub data Limits {
   least_completeness: Percent,
   most_stray_light: Percent,
   tallest_bar: BarLimit,
-  leaves_out_doubtful: Bool,
+  leaves_out_question_marks: Bool,
 }
+
+pub Limits is Json { leaves_out_question_marks as "leaves_out_doubtful" }
 
 pub const starting = Limits {
   least_completeness: 90,
   most_stray_light: 5,
   tallest_bar: 30,
-  leaves_out_doubtful: true,
+  leaves_out_question_marks: true,
 }
 
 pub fn Limits.passes(self, figures: Figures) -> Bool {
@@ -25,19 +27,19 @@ pub fn Limits.passes(self, figures: Figures) -> Bool {
     == (figures.completeness < @least_completeness
       or figures.stray_light > @most_stray_light
       or (figures.tallest_bar is some(bar) and bar > @tallest_bar)
-      or (figures.has_doubt and @leaves_out_doubtful))
+      or (figures.has_question_mark and @leaves_out_question_marks))
 
   figures.completeness >= @least_completeness
     and figures.stray_light <= @most_stray_light
     and (figures.tallest_bar else 0) <= @tallest_bar
-    and not (@leaves_out_doubtful and figures.has_doubt)
+    and not (@leaves_out_question_marks and figures.has_question_mark)
 }
 
 // Someone who tightens a limit to keep out a bad ring never lets another in by it.
 pub proof fn tightening_lets_nothing_in(loose: Limits, tight: Limits, figures: Figures) {
   require tight.least_completeness >= loose.least_completeness
   require tight.most_stray_light <= loose.most_stray_light, tight.tallest_bar <= loose.tallest_bar
-  require tight.leaves_out_doubtful or not loose.leaves_out_doubtful
+  require tight.leaves_out_question_marks or not loose.leaves_out_question_marks
   claim if tight.passes(figures) { loose.passes(figures) }
 }
 

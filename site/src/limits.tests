@@ -23,12 +23,12 @@ test "the tallest bar is from 1.0 to 9.9, in tenths" {
 }
 
 test "a flash passes at each limit, and fails one step past it" {
-  edge = Figures { completeness: 90, stray_light: 5, tallest_bar: 30, has_doubt: false }
+  edge = Figures { completeness: 90, stray_light: 5, tallest_bar: 30, has_question_mark: false }
   expect starting.passes(edge) and starting.passes(Figures { ..edge, tallest_bar: none })
   expect not starting.passes(Figures { ..edge, completeness: 89 })
   expect not starting.passes(Figures { ..edge, stray_light: 6 })
   expect not starting.passes(Figures { ..edge, tallest_bar: 31 })
-  doubtful = Figures { ..edge, has_doubt: true }
-  expect not starting.passes(doubtful)
-  expect Limits { ..starting, leaves_out_doubtful: false }.passes(doubtful)
+  marked = Figures { ..edge, has_question_mark: true }
+  expect not starting.passes(marked)
+  expect Limits { ..starting, leaves_out_question_marks: false }.passes(marked)
 }

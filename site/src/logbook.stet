@@ -9,7 +9,7 @@ import ./run { FlashId, Night, Seed }
 import ./sky { Cause }
 
 // Limits may judge the rest once this many flashes have been judged.
-pub const least_sample = 20
+pub const fewest_verdicts = 20
 
 pub type Verdict = accepted | rejected
 pub Verdict is Json
@@ -150,7 +150,7 @@ pub fn Logbook.can_judge_rest(self) -> Bool {
   claim result
     == (@entries.size >= 20 and not @is_finished and any id: FlashId { not @has_judged(id) })
 
-  @entries.size >= least_sample and not @is_finished and not @rest().is_empty()
+  @entries.size >= fewest_verdicts and not @is_finished and not @rest().is_empty()
 }
 
 // Accepts each unjudged flash that passes, and rejects the others. This returns false if too few

@@ -89,7 +89,7 @@ fn meets(shown: Flash, chosen: Limits) -> Bool {
   shown.figures.completeness >= chosen.least_completeness
     and shown.figures.stray_light <= chosen.most_stray_light
     and bars.all(bar => 10.0 * bar < F64(chosen.tallest_bar) + 0.5 - 1e-9)
-    and (shown.doubt is none or not chosen.leaves_out_doubtful)
+    and (shown.lowest_completeness is none or not chosen.leaves_out_question_marks)
 }
 
 test "limits fill the gaps between scattered verdicts, as if each were judged by hand" {
@@ -99,19 +99,19 @@ test "limits fill the gaps between scattered verdicts, as if each were judged by
       least_completeness: 0,
       most_stray_light: 100,
       tallest_bar: 99,
-      leaves_out_doubtful: false,
+      leaves_out_question_marks: false,
     },
     Limits {
       least_completeness: 100,
       most_stray_light: 0,
       tallest_bar: 10,
-      leaves_out_doubtful: true,
+      leaves_out_question_marks: true,
     },
     Limits {
       least_completeness: 75,
       most_stray_light: 26,
       tallest_bar: 16,
-      leaves_out_doubtful: false,
+      leaves_out_question_marks: false,
     },
   )
 

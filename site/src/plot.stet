@@ -6,11 +6,12 @@ import ./ring { Permille }
 import ./run { Mirrors, Night }
 import ./truth
 
-// One night. `dots` are the readings behind its estimate, and `truth` is the real efficiency.
+// One night. Its `rings` are those that count: the accepted ones, or in a trial those that pass.
+// `dots` are the readings behind its estimate, and `truth` is the real efficiency.
 pub data Column {
   key night: Night,
   judged: Int,
-  accepted: Int,
+  rings: Int,
   estimate: Estimate?,
   dots: List<Permille>,
   truth: Permille?,
@@ -26,12 +27,11 @@ pub fn columns(book: Logbook) -> List<Column> {
 fn column(book: Logbook, night: Night) -> Column {
   claim result.night == night and result.estimate == book.estimate(night)
   claim result.judged == book.entries.count(it => it.id.night == night)
-  claim result.accepted
-    == book.entries.count(it => it.id.night == night and it.verdict == :accepted)
+  claim result.rings == book.entries.count(it => it.id.night == night and it.verdict == :accepted)
 
   // An estimate comes with one dot for each ring that it was worked out from, and no others.
   claim if result.estimate is not none {
-    result.dots == logbook.counted(book.entries, night) and result.dots.size == result.accepted
+    result.dots == logbook.counted(book.entries, night) and result.dots.size == result.rings
   }
 
   // A dot or two would pass for an estimate, so a night with too few rings has nothing plotted.
@@ -56,7 +56,7 @@ pub fn column_of(
   Column {
     night,
     judged,
-    accepted: readings.size,
+    rings: readings.size,
     estimate: found,
     dots: if found is none { [] } else { readings },
     truth: mirrors.map(it => it.efficiency(night)),

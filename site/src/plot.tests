@@ -3,8 +3,7 @@ import ./written { Line, accepted, logbook_of, rejected }
 test "a column counts its own night's flashes" {
   nights =
     columns(logbook_of(accepted(2, [800, 810]) + rejected(2, 3) + accepted(3, [700, 710, 720])))
-  expect nights[..3].map(it => (it.night, it.judged, it.accepted))
-    == [(1, 0, 0), (2, 5, 2), (3, 3, 3)]
+  expect nights[..3].map(it => (it.night, it.judged, it.rings)) == [(1, 0, 0), (2, 5, 2), (3, 3, 3)]
   expect nights[..3].map(it => it.dots) == [[], [], [700, 710, 720]]
 }
 

@@ -8,21 +8,23 @@ import ./ring { Permille, RingPixel }
 pub type Percent = Int where 0 <= it <= 100
 
 // What a flash shows, a verdict is saved with, and the limits go by. `tallest_bar` is in tenths,
-// and is none if no bar is solid. `has_doubt` is the question mark on the completeness.
-pub data Figures is Json {
+// and is none if no bar is solid. A flash has a question mark if it has a `lowest_completeness`.
+pub data Figures {
   completeness: Percent,
   stray_light: Percent,
   tallest_bar: Int?,
-  has_doubt: Bool,
+  has_question_mark: Bool,
 }
+
+pub Figures is Json { has_question_mark as "has_doubt" }
 
 // This numbers the rules below. Raise it with any change that moves a flash's figures, here or in
 // an earlier step, so that judged.stet works out those in older saves again.
 pub const edition = 1
 
 // These are advice. The verdict is the student's.
-pub const least_completeness = 90
-pub const most_stray_light = 5
+pub const advised_completeness = 90
+pub const advised_stray_light = 5
 
 // One stretch of a ring. It's `missing` if dead pixels make it impossible to say.
 pub type Sector = lit | gap | missing
@@ -125,7 +127,7 @@ pub fn completeness(sectors: [Sector]) -> Percent {
 // One dead pixel makes an unlit sector missing, even if the rest of it is dark. That can lift a
 // broken ring's completeness past the advice. So if a ring is seen to be broken, and passes only
 // because its missing sectors are left out, this is the least that its completeness could be.
-pub fn doubt(sectors: [List<RingPixel>]) -> Percent? {
+pub fn lowest_completeness(sectors: [List<RingPixel>]) -> Percent? {
   spec shown = completeness(sectors.map(it => sector(it)))
   spec lit_count = sectors.count(it => sector(it) == :lit)
 
@@ -134,7 +136,7 @@ pub fn doubt(sectors: [List<RingPixel>]) -> Percent? {
     100 * lit_count >= 90 * sectors.size
   }
 
-  // Missing sectors alone never put a ring in doubt.
+  // Missing sectors alone never give a ring a question mark.
   claim if result is some(lowest) {
     sectors.any(it => is_seen_dark(it))
       and lowest == 100 * lit_count / sectors.size
@@ -144,7 +146,7 @@ pub fn doubt(sectors: [List<RingPixel>]) -> Percent? {
   if not sectors.any(it => is_seen_dark(it)) { return none }
   found = sectors.map(it => sector(it))
   lowest = 100 * found.count(it => it == :lit) / found.size
-  if lowest < least_completeness <= completeness(found) { lowest } else { none }
+  if lowest < advised_completeness <= completeness(found) { lowest } else { none }
 }
 
 // Whether a sector is unlit, going by working pixels that were due most of its light. One that

@@ -46,24 +46,24 @@ test "missing sectors count neither for a ring nor against it" {
   expect completeness([]) == 0
 }
 
-fn doubt_in(image: Image) -> Percent? {
-  doubt(by_sector(ring.pixels_along(middle_ring, image, cleaning.clean(image))))
+fn lowest_in(image: Image) -> Percent? {
+  lowest_completeness(by_sector(ring.pixels_along(middle_ring, image, cleaning.clean(image))))
 }
 
-test "a dark quarter with one dead pixel in each sector reads as complete, but is in doubt" {
+test "a dark quarter with one dead pixel in each sector is complete, but has a question mark" {
   var image = with_signal(ring_image(middle_ring, 0.8), :light(0), is_top_right)
   for pixels in by_sector(ring.pixels_along(middle_ring, image, []))[..6] {
     image[(pixels.min_by(it => it.due) else panic("a sector has pixels")).cell] = :dead
   }
 
   expect completeness(sectors_in(image)) == 100
-  expect doubt_in(image) == 75
+  expect lowest_in(image) == 75
 }
 
-test "there's no doubt about a ring that's only dead, or one that plainly misses the advice" {
-  expect doubt_in(with_dead(ring_image(middle_ring, 0.8), is_top_right)) is none
-  expect doubt_in(with_signal(ring_image(middle_ring, 0.8), :light(0), is_top_right)) is none
-  expect doubt([]) is none
+test "a ring has no question mark if it's only dead, or if it plainly misses the advice" {
+  expect lowest_in(with_dead(ring_image(middle_ring, 0.8), is_top_right)) is none
+  expect lowest_in(with_signal(ring_image(middle_ring, 0.8), :light(0), is_top_right)) is none
+  expect lowest_completeness([]) is none
 }
 
 test "stray light is the share that's off the ring" {
@@ -150,7 +150,7 @@ test "the figures change only with their edition" {
     shown.sum(it => it.completeness),
     shown.sum(it => it.stray_light),
     shown.sum(it => it.tallest_bar else 0),
-    shown.count(it => it.has_doubt),
+    shown.count(it => it.has_question_mark),
   ]
 
   expect (edition, sums) == (1, [56496, 2774, 9552, 5])

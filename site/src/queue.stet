@@ -38,7 +38,10 @@ pub fn next(book: Logbook) -> FlashId? {
     }
 
     candidate = first_waiting(book, night) else continue
-    if chosen is some(best) and doubt(book, night) <= doubt(book, best.night) { continue }
+    if chosen is some(best) and uncertainty(book, night) <= uncertainty(book, best.night) {
+      continue
+    }
+
     chosen = candidate
   }
 
@@ -54,7 +57,8 @@ spec fn is_less_certain(one: Estimate?, other: Estimate?) -> Bool {
   }
 }
 
-fn doubt(book: Logbook, night: Night) -> (Bool, Int) {
+// A night with no estimate sorts above any that has one.
+fn uncertainty(book: Logbook, night: Night) -> (Bool, Int) {
   if book.estimate(night) is some(found) { (false, found.error) } else { (true, 0) }
 }
 

@@ -49,7 +49,7 @@ pub fn of(flashes: [Judged], tried: Limits, mirrors: Mirrors?) -> Trial {
 
 fn column(flashes: [Judged], tried: Limits, mirrors: Mirrors?, night: Night) -> Column {
   spec rings = flashes.filter(it => it.entry.id.night == night and tried.passes(it.figures))
-  claim result.night == night and result.accepted == rings.size
+  claim result.night == night and result.rings == rings.size
   claim result.judged == flashes.count(it => it.entry.id.night == night)
   claim result.estimate == estimate.from_readings(rings.map(it => it.entry.reading))
   claim if rings.size < 3 {

@@ -35,7 +35,7 @@ pub fn ring_line(fitted: Circle, photons: Photons?) -> Text {
 pub fn each_limit(chosen: Limits) -> Text {
   "least completeness {chosen.least_completeness}%, most stray light {chosen.most_stray_light}%, "
     + "tallest bar {times(chosen.tallest_bar)} and rings with a question mark "
-    + if chosen.leaves_out_doubtful { "left out" } else { "let in" }
+    + if chosen.leaves_out_question_marks { "left out" } else { "let in" }
 }
 
 pub table verdict(given: Verdict) -> Str {

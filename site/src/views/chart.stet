@@ -61,7 +61,7 @@ view Marks(night: Column, axis: Axis) {
   }
   match night.estimate {
     some(found) => <Result found={found} axis={axis}/>
-    none => <Waiting accepted={night.accepted}/>
+    none => <Waiting rings={night.rings}/>
   }
 }
 
@@ -78,19 +78,19 @@ view Result(found: Estimate, axis: Axis) {
 }
 
 // These sit under the axis, so that they can't be read as an efficiency.
-view Waiting(accepted: Int) {
+view Waiting(rings: Int) {
   <div class="figure waiting">
     <div class="pips">
-      for index in 0..fewest_rings { <i class.filled={index < accepted}></i> }
+      for index in 0..fewest_rings { <i class.filled={index < rings}></i> }
     </div>
-    <small>"{accepted} of {fewest_rings}"</small>
+    <small>"{rings} of {fewest_rings}"</small>
   </div>
 }
 
 fn describe(night: Column, is_trial: Bool) -> Text {
   result = match night.estimate {
-    some(found) => "{wording.with_error(found)} from {night.accepted} rings"
-    none => "no estimate, with {night.accepted} of {fewest_rings} rings"
+    some(found) => "{wording.with_error(found)} from {night.rings} rings"
+    none => "no estimate, with {night.rings} of {fewest_rings} rings"
   }
 
   truth = if night.truth is some(real) { ", and really {wording.percent(real)}" } else { "" }

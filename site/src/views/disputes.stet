@@ -13,7 +13,7 @@ data Row {
   number: FlashNumber,
   dispute: Text,
   completeness: Int,
-  has_doubt: Bool,
+  has_question_mark: Bool,
   stray_light: Int,
   tallest_bar: Int?,
   cause: Text,
@@ -35,7 +35,7 @@ fn row_of(judged: Judged) -> Row {
       "Rejected, but passes"
     },
     completeness: figures.completeness,
-    has_doubt: figures.has_doubt,
+    has_question_mark: figures.has_question_mark,
     stray_light: figures.stray_light,
     tallest_bar: figures.tallest_bar,
     cause: wording.cause_name(entry.cause),
@@ -66,7 +66,7 @@ pub view Disputes() {
       view cell(row, field) {
         match field {
           "name" => <button class="link" on.click={@opened = row.id()}>{row.name}</button>
-          "completeness" => "{row.completeness}%{if row.has_doubt { "?" } else { "" }}"
+          "completeness" => "{row.completeness}%{if row.has_question_mark { "?" } else { "" }}"
           "stray_light" => "{row.stray_light}%"
           "tallest_bar" => "{wording.tallest_bar(row.tallest_bar)}"
           else => "{@table.cell_text(row, field)}"

@@ -41,9 +41,8 @@ test "a ring with a question mark is listed with it" {
   tab = open_limits(open_rejected(40))
   tab.click("Leave out rings with a question mark")
   tab.click(css("th button", text: "Completeness"))
-  doubtful = tab.texts(css(".disputes tbody tr")).filter(it => it.contains("%?"))
-  expect doubtful.map(it => it.first_bytes(17)).sorted()
-    == ["Night 2, flash 19", "Night 2, flash 20"]
+  marked = tab.texts(css(".disputes tbody tr")).filter(it => it.contains("%?"))
+  expect marked.map(it => it.first_bytes(17)).sorted() == ["Night 2, flash 19", "Night 2, flash 20"]
 }
 
 test "a listed flash opens as it does in the logbook" {

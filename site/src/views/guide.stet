@@ -69,7 +69,7 @@ view Background() {
         "No. Observers judge a sample by eye, and tune limits on it. The Limits tab tries yours on the "
         "flashes that you've judged, and changes no verdict. One limit is on the tallest bar, the "
         "brightest solid bar against the usual, which gives away a shower on the ring. After "
-        "{logbook.least_sample} verdicts your limits can judge the rest, which is final and ends the run."
+        "{logbook.fewest_verdicts} verdicts your limits can judge the rest, which is final and ends the run."
       </p>
     </section>
   </div>

@@ -149,7 +149,13 @@ test "a run that was saved before there were photons keeps its verdicts, and has
 
 test "a run that was saved before the edge made gaps goes by the new figures everywhere" {
   var shown = run.flashes()[..80].map(id => flash.observe(written.seed, id).figures)
-  shown[78] = Figures { completeness: 83, stray_light: 0, tallest_bar: 16, has_doubt: false }
+  shown[78] = Figures {
+    completeness: 83,
+    stray_light: 0,
+    tallest_bar: 16,
+    has_question_mark: false,
+  }
+
   saved = earlier_save(shown)
   tab = open_saved(saved)
   tab.click(role(:tab, "Logbook"))
@@ -176,7 +182,13 @@ test "a run that was saved before the edge made gaps goes by the new figures eve
 
 test "a new verdict is saved under today's edition, and leaves the old figures in the save" {
   var shown = run.flashes()[..80].map(id => flash.observe(written.seed, id).figures)
-  shown[78] = Figures { completeness: 83, stray_light: 0, tallest_bar: 16, has_doubt: false }
+  shown[78] = Figures {
+    completeness: 83,
+    stray_light: 0,
+    tallest_bar: 16,
+    has_question_mark: false,
+  }
+
   tab = open_saved(earlier_save(shown))
   tab.click("Accept")
   tab.reload()

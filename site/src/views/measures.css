@@ -2,7 +2,7 @@
 
 .gauge { --tone: var(--good); display: grid; gap: 0.15rem; align-content: start; }
 .gauge.poor { --tone: var(--gap-color); }
-.gauge.doubtful { --tone: var(--sand); }
+.gauge.question-mark { --tone: var(--sand); }
 .gauge strong { color: var(--tone); font-size: 1.9rem; line-height: 1.15; font-variant-numeric: tabular-nums; }
 .gauge strong :global(svg) { width: 1.1rem; height: 1.1rem; margin-inline-start: 0.4rem; vertical-align: baseline; }
 

@@ -1,7 +1,7 @@
 // The figures that a flash is judged by.
 import icons { Icon }
 import ../flash { Flash, Stretch }
-import ../quality { Percent, Sector, least_completeness, most_stray_light }
+import ../quality { Percent, Sector, advised_completeness, advised_stray_light }
 import ../wording
 
 pub view Measures(flash: Flash) {
@@ -10,30 +10,36 @@ pub view Measures(flash: Flash) {
       label="Completeness"
       percent={flash.figures.completeness}
       advice={
-        if flash.doubt is some(lowest) {
+        if flash.lowest_completeness is some(lowest) {
           "May be as low as {lowest}%"
         } else {
-          "Good from {least_completeness}%"
+          "Good from {advised_completeness}%"
         }
       }
-      good={(least_completeness, 100)}
-      is_in_doubt={flash.doubt is not none}
+      good={(advised_completeness, 100)}
+      has_question_mark={flash.lowest_completeness is not none}
     />
     <Gauge
       label="Stray light"
       percent={flash.figures.stray_light}
-      advice="Good up to {most_stray_light}%"
-      good={(0, most_stray_light)}
+      advice="Good up to {advised_stray_light}%"
+      good={(0, advised_stray_light)}
     />
     <Profile flash={flash}/>
   </div>
 }
 
-view Gauge(label: Str, percent: Percent, advice: Str, good: (Int, Int), is_in_doubt: Bool = false) {
+view Gauge(
+  label: Str,
+  percent: Percent,
+  advice: Str,
+  good: (Int, Int),
+  has_question_mark: Bool = false,
+) {
   (low, high) = good
 
   is_good = low <= percent <= high
-  icon = if is_in_doubt {
+  icon = if has_question_mark {
     icons.circle_question_mark
   } else if is_good {
     icons.check
@@ -41,7 +47,7 @@ view Gauge(label: Str, percent: Percent, advice: Str, good: (Int, Int), is_in_do
     icons.triangle_alert
   }
 
-  <div class="gauge" class.poor={not is_good} class.doubtful={is_in_doubt}>
+  <div class="gauge" class.poor={not is_good} class.question-mark={has_question_mark}>
     <h3>{label}</h3>
     <strong>
       "{percent}%"<Icon name={icon}/>

@@ -37,7 +37,7 @@ test "stray light of 5% has a check mark, and 6% misses the advice" {
   tab = open_with([])
   work_through(tab, List.filled(15, "Reject"))
   expect heading(tab) == "Night 1, flash 16" and tab.texts(css(".gauge strong"))[1] == "5%"
-  expect tab.count(css(".gauge.poor, .gauge.doubtful")) == 0
+  expect tab.count(css(".gauge.poor, .gauge.question-mark")) == 0
   check_mark = tab.attribute(css(".accept path"), "d")
   stray_mark = css(".gauge:nth-child(2) path:nth-of-type(1)")
   expect check_mark is not none and tab.attribute(stray_mark, "d") == check_mark
@@ -47,17 +47,17 @@ test "stray light of 5% has a check mark, and 6% misses the advice" {
   expect tab.attribute(stray_mark, "d") != check_mark
 }
 
-test "an arc that passes only by its missing sectors is marked as in doubt" {
+test "an arc that passes only by its missing sectors has a question mark" {
   // This flash has 20 lit sectors, 2 gaps and 2 missing, which is 20 of 22 or else 20 of 24.
   tab = open_with(run.nights()[..8].flat_map(night => rejected(night, 20)) + rejected(9, 7))
-  expect text_of(tab, ".gauge.doubtful") == "Completeness 90% May be as low as 83%"
-  doubtful_mark = tab.attribute(css(".doubtful path:nth-of-type(1)"), "d")
-  expect doubtful_mark != tab.attribute(css(".gauge:not(.doubtful) path"), "d")
+  expect text_of(tab, ".gauge.question-mark") == "Completeness 90% May be as low as 83%"
+  question_mark = tab.attribute(css(".question-mark path:nth-of-type(1)"), "d")
+  expect question_mark != tab.attribute(css(".gauge:not(.question-mark) path"), "d")
 }
 
-test "a whole ring with a missing sector isn't in doubt" {
+test "a whole ring with a missing sector has no question mark" {
   tab = open_with(rejected(1, 4))
-  expect tab.count(css(".bar.missing")) == 2 and tab.count(css(".doubtful")) == 0
+  expect tab.count(css(".bar.missing")) == 2 and tab.count(css(".question-mark")) == 0
   expect text_of(tab, ".gauge small") == "Good from 90% | Good up to 5%"
 }
 
@@ -92,13 +92,13 @@ test "a ring that's cut off by the edge has gaps there, fails the limits, and re
   expect text_of(tab, ".disputes tbody tr").contains("Night 3, flash 4 Accepted, but fails 83%")
 }
 
-test "gaps at the edge put a ring with a missing sector in doubt" {
+test "gaps at the edge give a ring with a missing sector a question mark" {
   tab = open_limits(open_seed(937))
   work_through(tab, ["Reject", "Reject"])
   expect heading(tab) == "Night 1, flash 3"
   expect tab.count(css(".camera .sector.gap")) == 2
   expect tab.count(css(".camera .sector.missing")) == 1
-  expect text_of(tab, ".gauge.doubtful") == "Completeness 91% May be as low as 87%"
+  expect text_of(tab, ".gauge.question-mark") == "Completeness 91% May be as low as 87%"
   tab.click("Accept")
   expect text_of(tab, ".reading") == "64.6%"
   expect text_of(tab, ".disputes tbody tr").contains("Night 1, flash 3 Accepted, but fails 91%?")

@@ -6,7 +6,7 @@ import ../wording
 import ./judging
 
 pub view JudgeRest() {
-  needed = logbook.least_sample - desk.book.entries.size
+  needed = logbook.fewest_verdicts - desk.book.entries.size
 
   <div class="rest">
     <button

@@ -64,7 +64,7 @@ view Boxes() {
   }
 
   fn tick(is_ticked: Bool) {
-    desk.leave_out_doubtful(is_ticked)
+    desk.leave_out_question_marks(is_ticked)
     @refused = none
   }
 
@@ -87,7 +87,11 @@ view Boxes() {
     </div>
   }
   <label>
-    <input type="checkbox" checked={desk.own_limits.leaves_out_doubtful} on.change={tick(checked)}/>
+    <input
+      type="checkbox"
+      checked={desk.own_limits.leaves_out_question_marks}
+      on.change={tick(checked)}
+    />
     "Leave out rings with a question mark"
   </label>
   <p class="refusal" role="alert">

@@ -3,11 +3,11 @@ import ../visits { heading, open_limits, open_with, set_limit, text_of }
 
 with test_tabs
 
-const doubt_box = "Leave out rings with a question mark"
+const question_mark_box = "Leave out rings with a question mark"
 
 fn shown_limits(tab: BrowserTab) -> (Text, Bool) {
   boxes = ["Least completeness", "Most stray light", "Tallest bar"]
-  (boxes.map(it => tab.value(role(:field, it))).join(" "), tab.is_checked(doubt_box))
+  (boxes.map(it => tab.value(role(:field, it))).join(" "), tab.is_checked(question_mark_box))
 }
 
 test "the limits outlast a reload and a new run, and other tabs follow them" {
@@ -17,7 +17,7 @@ test "the limits outlast a reload and a new run, and other tabs follow them" {
   set_limit(tab, "Least completeness", "80")
   set_limit(other, "Most stray light", "0")
   set_limit(tab, "Tallest bar", "2")
-  other.click(doubt_box)
+  other.click(question_mark_box)
   expect shown_limits(other) == ("80 0 2.0", false)
   for step in ["Finish the run", "Finish", "Start a new run", "Start"] { tab.click(step) }
   tab.reload()
@@ -61,7 +61,7 @@ test "the limits don't change the advice, and keys judge nothing from their tab"
   tab = open_limits(open_with([]))
   set_limit(tab, "Least completeness", "70")
   set_limit(tab, "Most stray light", "0")
-  tab.press_in(doubt_box, "a")
+  tab.press_in(question_mark_box, "a")
   expect text_of(tab, ".gauge small") == "Good from 90% | Good up to 5%"
   expect text_of(tab, ".gauge.poor h3") == "Completeness"
   expect heading(tab) == "Night 1, flash 1" and tab.is_visible(css(".sealed"))
