@@ -43,6 +43,11 @@ pub table verdict(given: Verdict) -> Str {
   :rejected => "Rejected"
 }
 
+pub table dispute(given: Verdict) -> Str {
+  :accepted => "Accepted, but fails"
+  :rejected => "Rejected, but passes"
+}
+
 pub table cause_name(cause: Cause) -> Str {
   :whole         => "Whole ring"
   :arc           => "Broken arc"

@@ -37,12 +37,15 @@ test "the list starts in order of flash, and sorts by the tallest bar both ways"
   expect tab.texts(bars)[..3] == ["2.4×", "2.0×", "1.8×"]
 }
 
-test "a ring with a question mark is listed with it" {
+test "a ring with a question mark is listed with it, though the logbook gives just its figure" {
   tab = open_limits(open_rejected(40))
   tab.click("Leave out rings with a question mark")
   tab.click(css("th button", text: "Completeness"))
   marked = tab.texts(css(".disputes tbody tr")).filter(it => it.contains("%?"))
   expect marked.map(it => it.first_bytes(17)).sorted() == ["Night 2, flash 19", "Night 2, flash 20"]
+  tab.click(role(:tab, "Logbook"))
+  expect tab.texts(css(".history tbody tr"))[1]
+    .starts_with("Night 2, flash 19 39 Rejected By hand 90% ")
 }
 
 test "a listed flash opens as it does in the logbook" {

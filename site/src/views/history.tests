@@ -6,6 +6,8 @@ import ../visits {
   text_of, work_through,
 }
 import ../written { accepted, earlier_save, rejected }
+import ../run
+import ../flash
 
 with test_tabs
 

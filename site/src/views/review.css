@@ -1,5 +1,3 @@
-.history { --background: var(--card); display: grid; grid-template-columns: minmax(0, 1fr); gap: 0.75rem; }
-
 .review { width: min(52rem, 100vw - 2rem); max-width: none; }
 .review header { display: flex; flex-wrap: nowrap; gap: 0.75rem; justify-content: space-between; align-items: start; }
 .review-body { display: grid; grid-template-columns: repeat(auto-fit, minmax(min(17rem, 100%), 1fr)); gap: 1.5rem; align-items: center; }
