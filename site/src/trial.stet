@@ -71,11 +71,18 @@ fn column(flashes: [Judged], tried: Limits, mirrors: Mirrors?, night: Night) -> 
 }
 
 // The trial is a fair preview: it never disputes a verdict that the same limits have just given.
-pub fn agrees_with_its_limits(edit book: Logbook, chosen: Limits) -> Bool {
-  claim result
+// This is a proof, so nothing calls it, and `stet prove` checks it for every logbook.
+pub proof fn agrees_with_its_limits(book: Logbook, chosen: Limits) {
+  claim if with_rest_judged(book, chosen) returns after
+      and judged.flashes(after, judged.Remade(judged.outdated(after))) returns flashes
+      and of(flashes[book.entries.size..], chosen, none) returns found {
+    found.disputed.is_empty()
+  }
+}
 
-  by_hand = book.entries.size
-  _ = book.judge_rest(chosen)
-  flashes = judged.flashes(book, judged.Remade(judged.outdated(book)))
-  of(flashes[by_hand..], chosen, none).disputed.is_empty()
+// Only that proof uses this. It can't be a spec function, since `judge_rest` isn't proved to end.
+fn with_rest_judged(book: Logbook, chosen: Limits) -> Logbook {
+  var after = book
+  _ = after.judge_rest(chosen)
+  after
 }

@@ -13,15 +13,20 @@ pub fn revealed(book: Logbook) -> Mirrors? {
   if queue.next(book) is none { run.mirrors(book.seed) } else { none }
 }
 
-// Once the truth is out, no verdict can be given in the light of it, by hand or by limits.
-pub fn ends_the_judging(
-  edit book: Logbook,
-  flash: Flash,
-  verdict: Verdict,
-  chosen: Limits,
-) -> Bool {
-  claim result
+// Once the truth is out, no verdict can be given in the light of it, by hand or by limits. This is
+// a proof, so nothing calls it, and `stet prove` checks it for every logbook.
+pub proof fn ends_the_judging(book: Logbook, flash: Flash, verdict: Verdict, chosen: Limits) {
+  claim if revealed(book) is not none {
+    not takes_verdict(book, flash, verdict) and not takes_limits(book, chosen)
+  }
+}
 
-  if revealed(book) is none { return true }
-  not book.judge(flash, verdict) and not book.judge_rest(chosen)
+spec fn takes_verdict(book: Logbook, flash: Flash, verdict: Verdict) -> Bool {
+  var tried = book
+  tried.judge(flash, verdict)
+}
+
+spec fn takes_limits(book: Logbook, chosen: Limits) -> Bool {
+  var tried = book
+  tried.judge_rest(chosen)
 }
