@@ -1,7 +1,5 @@
 import json
 import test_tabs { BrowserTab, css, open_blank_tab, open_tab }
-import ./visits { heading, open_with }
-import ./written { accepted, logbook_text }
 
 with test_tabs
 
@@ -77,26 +75,4 @@ test "whatever the student does is saved where a crash can't lose it, and nowher
     expect tab.stored_keys(:local).is_empty() and tab.stored_keys(:session).is_empty()
     last = tab.stored(:unsent, "logbook")
   }
-}
-
-test "a logbook from an earlier version carries on, even if there's no room to move it" {
-  tab = open_blank_tab()
-  tab.store(:local, "logbook", logbook_text(accepted(1, [800, 800])))
-  is_full = each(false, true)
-  tab.set_storage_full(is_full)
-  tab.visit("/")
-  expect heading(tab) == "Night 1, flash 3"
-  expect (tab.stored(:local, "logbook") is not none) == is_full
-  tab.set_storage_full(false)
-  tab.click("Reject")
-  tab.reload()
-  expect heading(tab) == "Night 1, flash 4" and tab.texts(css(".figure"))[0] == "2 of 3"
-  expect tab.stored(:local, "logbook") is none
-}
-
-test "a logbook that an earlier version saves later doesn't replace this one" {
-  tab = open_with(accepted(1, [800, 800]))
-  tab.store(:local, "logbook", logbook_text([]))
-  tab.reload()
-  expect heading(tab) == "Night 1, flash 3"
 }

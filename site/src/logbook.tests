@@ -127,9 +127,3 @@ test "limits fill the gaps between scattered verdicts, as if each were judged by
   expect book.judge_rest(chosen)
   expect book.entries.map(it => Entry { ..it, by_limits: none }) == by_hand.entries
 }
-
-test "a save from before there were limits opens, with its verdict by hand" {
-  text = `{"seed":7,"entries":[{"id":{"night":1,"number":1},"verdict":"rejected","completeness":75,"stray_light":1,"efficiency":585,"cause":"clipped"}],"is_finished":false}`
-  expect json.try_decode<Logbook>(text) is some(book)
-    and book.entries.map(it => it.by_limits) == [none]
-}

@@ -1,7 +1,5 @@
-import json
 import ./estimate { Estimate }
 import ./limits { starting }
-import ./quality
 import ./written { judged_book, judged_flashes, logbook_of, rejected }
 
 fn tried_on(book: Logbook, tried: Limits) -> Trial { of(judged_flashes(book), tried, none) }
@@ -31,28 +29,4 @@ test "lowering the tallest bar drops a shower, and then a good ring" {
   expect found.nights[0].estimate == Estimate { mean, error }
   expect found.disputed.any(it => it.entry.id.number == 16) == (tallest_bar >= 24)
   expect found.disputed.any(it => it.entry.id.number == 11) == (tallest_bar >= 20)
-}
-
-test "an old save's flashes are tried by the figures that they show, and not by its own" {
-  // These rows all say 100% and 0%, and have no tallest bar or question mark.
-  old_book = logbook_of(rejected(1, 20) + rejected(2, 20))
-  expect old_book.entries.all(it => it.saved_figures() is none)
-  expect judged_flashes(old_book).map(it => it.figures)
-    == judged_flashes(judged_book(40, :rejected)).map(it => it.figures)
-}
-
-test "a verdict that limits gave under earlier rules stands, though the trial now disputes it" {
-  var book = judged_book(20, :rejected)
-  expect book.judge_rest(Limits { ..starting, least_completeness: 75 })
-
-  // As it was saved then, night 4, flash 19 was 83% complete, and the limits asked for 80%.
-  text = json.encode(book)
-    .replace("\"edition\":{quality.edition},", "")
-    .replace(`"completeness":75`, `"completeness":83`)
-    .replace(`"least_completeness":75`, `"least_completeness":80`)
-  earlier = json.try_decode<Logbook>(text) else panic("it can't be read")
-  expect earlier.entries.map(it => it.verdict) == book.entries.map(it => it.verdict)
-  expect earlier.entries[78].verdict == :accepted and earlier.entries[78].by_limits is not none
-  disputed = tried_on(earlier, Limits { ..starting, least_completeness: 80 }).disputed
-  expect disputed.any(it => it.entry == earlier.entries[78] and it.figures.completeness == 75)
 }

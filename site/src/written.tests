@@ -1,4 +1,5 @@
-// Logbooks with readings that a test chooses.
+// Logbooks for seed 7, as today's page saves them. old_saves.tests writes those of earlier
+// versions.
 import json { Json }
 import ./flash
 import ./judged { Judged }
@@ -10,6 +11,7 @@ import ./sky { Cause }
 
 pub const seed = 7
 
+// A verdict on a whole ring, with a reading that a test chooses.
 pub data Line { night: Night, verdict: Verdict, reading: Permille }
 
 pub fn accepted(night: Night, readings: [Permille]) -> List<Line> {
@@ -25,33 +27,51 @@ pub fn steady_nights() -> List<Line> {
   run.nights().flat_map(night => accepted(night, [800, 800, 800]))
 }
 
-// A verdict as an earlier version saved it.
-data Saved is Json {
+// A verdict by hand, under the names that it has in a save. An earlier version left out the
+// edition, and the first one left out the figures too.
+pub data Saved is Json {
   id: FlashId,
   verdict: Verdict,
-  completeness: Int = 100,
-  stray_light: Int = 0,
+  completeness: Int,
+  stray_light: Int,
   efficiency: Permille,
-  cause: Cause = :whole,
-  figures: Figures? = none,
+  cause: Cause,
+  figures: Figures?,
+  edition: Int?,
 }
 
-fn save_of(entries: List<Saved>) -> Text { "\{\"seed\":{seed},\"entries\":{json.encode(entries)}}" }
+pub fn save_of(entries: List<Saved>) -> Text {
+  "\{\"seed\":{seed},\"entries\":{json.encode(entries)}}"
+}
 
 // Each night's lines become its flashes in order, up to the twenty that it has.
-pub fn logbook_text(lines: [Line]) -> Text {
+pub fn entries_of(lines: [Line]) -> List<Saved> {
   var entries = List<Saved>()
   for line in lines {
     number = run.FlashNumber.of(entries.count(it => it.id.night == line.night) + 1) else continue
     id = FlashId { night: line.night, number }
-    entries.push(Saved { id, verdict: line.verdict, efficiency: line.reading })
+    figures = flash.observe(seed, id).figures
+    entries.push(Saved {
+      id,
+      verdict: line.verdict,
+      completeness: figures.completeness,
+      stray_light: figures.stray_light,
+      efficiency: line.reading,
+      cause: :whole,
+      figures,
+      edition: quality.edition,
+    })
   }
 
-  save_of(entries)
+  entries
 }
 
-pub fn logbook_of(lines: [Line]) -> Logbook {
-  json.try_decode<Logbook>(logbook_text(lines)) else panic("the logbook can't be read")
+pub fn logbook_text(lines: [Line]) -> Text { save_of(entries_of(lines)) }
+
+pub fn logbook_of(lines: [Line]) -> Logbook { read_logbook(logbook_text(lines)) }
+
+pub fn read_logbook(text: Str) -> Logbook {
+  json.try_decode<Logbook>(text) else panic("the logbook can't be read")
 }
 
 // The run's first flashes with their real readings, in order of night and number.
@@ -65,23 +85,4 @@ pub fn judged_book(count: Size, verdict: Verdict) -> Logbook {
 // A logbook's flashes with their figures, as the desk works them out.
 pub fn judged_flashes(book: Logbook) -> List<Judged> {
   judged.flashes(book, judged.Remade(judged.outdated(book)))
-}
-
-// What an earlier version saved, if it gave the run's first flashes these figures and rejected
-// them.
-pub fn earlier_save(shown: [Figures]) -> Text {
-  save_of(List.filled_by(shown.size, index => {
-    id = run.flashes()[index]
-    findings = flash.observe(seed, id).unseal()
-    figures = shown[index]
-    Saved {
-      id,
-      verdict: :rejected,
-      completeness: figures.completeness,
-      stray_light: figures.stray_light,
-      efficiency: findings.reading,
-      cause: findings.cause,
-      figures,
-    }
-  }))
 }
