@@ -5,7 +5,8 @@
 //     reading       58.5     81.0    84.5   81.5   75.6   60.2
 import json
 import test_tabs { BrowserTab, css, open_tab, role }
-import ./written { Line, judged_book, logbook_text }
+import ./logbook { Logbook }
+import ./written { Line, judged_book, logbook_text, read_logbook }
 
 pub fn open_with(lines: [Line]) -> BrowserTab { open_saved(logbook_text(lines)) }
 
@@ -25,12 +26,22 @@ pub fn open_saved(text: Str) -> BrowserTab {
   tab
 }
 
+// This is empty if no logbook is saved.
+pub fn saved_text(tab: BrowserTab) -> Text { tab.stored(:unsent, "logbook") else "" }
+
+pub fn saved_book(tab: BrowserTab) -> Logbook { read_logbook(saved_text(tab)) }
+
 // Presses each verdict's button, and goes on to the next flash.
 pub fn work_through(tab: BrowserTab, verdicts: [Str]) {
   for verdict in verdicts {
     tab.click(verdict)
     tab.click("Next flash")
   }
+}
+
+pub fn finish(tab: BrowserTab) {
+  tab.click("Finish the run")
+  tab.click("Finish")
 }
 
 pub fn open_limits(tab: BrowserTab) -> BrowserTab {

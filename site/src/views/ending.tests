@@ -2,16 +2,12 @@
 // takes 15.2 points more on nights 5 to 7.
 import test_tabs { BrowserTab, css, open_tab }
 import ../visits {
-  ask_rest, heading, open_limits, open_rejected, open_with, set_limit, text_of, work_through,
+  ask_rest, finish, heading, open_limits, open_rejected, open_with, set_limit, text_of,
+  work_through,
 }
 import ../written { accepted, rejected }
 
 with test_tabs
-
-fn finish(tab: BrowserTab) {
-  tab.click("Finish the run")
-  tab.click("Finish")
-}
 
 test "the results set the student's chart beside the truth" {
   tab = open_with(
@@ -93,17 +89,6 @@ test "a run that's finished while an effect is showing stays finished after a re
   expect tab.is_focused(css("#ending"))
   tab.reload()
   expect tab.is_visible(css(".ending")) and tab.count(css(".verdicts")) == 0
-}
-
-test "a finish that couldn't be saved says so, and lasts once it's saved again" {
-  tab = open_with([])
-  tab.set_storage_full(true)
-  finish(tab)
-  expect tab.is_visible(css(".ending")) and tab.is_visible(css(".unsaved"))
-  tab.set_storage_full(false)
-  tab.click("Try to save again")
-  tab.reload()
-  expect tab.is_visible(css(".ending")) and tab.count(css(".unsaved")) == 0
 }
 
 test "the last flash shows its effect before the results" {

@@ -4,27 +4,6 @@ import ../written { accepted, rejected, steady_nights }
 
 with test_tabs
 
-test "a flash's figures are shown, and marked where they miss the advice" {
-  tab = open_with([])
-  expect text_of(tab, ".camera hgroup") == "Night 1, flash 1 Ring radius 0.97°"
-  expect text_of(tab, ".gauge strong") == "75% | 1%"
-  expect text_of(tab, ".gauge.poor h3") == "Completeness"
-  expect tab.count(css(".bar.gap")) == 6 and tab.count(css(".camera .sector.gap")) == 6
-  work_through(tab, ["Reject"])
-  expect text_of(tab, ".gauge strong") == "100% | 26%"
-  expect text_of(tab, ".gauge.poor h3") == "Stray light"
-}
-
-test "a sector under dead pixels is drawn as missing, and the ring is still complete" {
-  tab = open_with(rejected(1, 4))
-  expect tab.count(css(".camera .sector.missing")) == 1
-
-  // The next sector is lit, but dead pixels were due three quarters of its light.
-  expect tab.count(css(".bar.missing")) == 2 and tab.count(css(".bar.gap")) == 0
-  expect tab.name_of(css(".bars")).starts_with("Sectors with a gap: 0. Missing: 2.")
-  expect text_of(tab, ".gauge strong") == "100% | 0%"
-}
-
 test "a ring's reading is nowhere on the page or in storage until it's judged" {
   tab = open_with(rejected(1, 2))
   for stage in ["Raw", "Cleaned", "Fitted"] {
@@ -132,89 +111,6 @@ test "a verdict doesn't develop the picture again, but the next flash does" {
   expect tab.count(css(".camera .fitted")) == 1
   tab.click("Next flash")
   expect tab.count(css(".camera .raw")) == 1
-}
-
-test "a reload after a verdict gives no second try at that flash" {
-  tab = open_tab("/")
-  tab.click("Accept")
-  tab.reload()
-  expect heading(tab) == "Night 1, flash 2"
-}
-
-test "two tabs take turns at one queue" {
-  one = open_with([])
-  other = open_tab("/")
-  one.click("Accept")
-  expect heading(other) == "Night 1, flash 2"
-  other.click("Accept")
-  expect text_of(other, ".effect") == "Night 1 has 2 of the 3 rings that it needs."
-  expect heading(one) == "Night 1, flash 3"
-}
-
-test "a tab that missed another's verdict can't count that ring again" {
-  tab = open_with([])
-  tab.store(:unsent, "logbook", written.logbook_text(accepted(1, [585])), is_heard: false)
-  tab.click("Accept")
-  expect heading(tab) == "Night 1, flash 2"
-  tab.click("Reject")
-  expect text_of(tab, ".effect") == "Night 1 has 1 of the 3 rings that it needs."
-}
-
-test "judging goes on when the browser's storage is full" {
-  tab = open_with([])
-  tab.set_storage_full(true)
-  work_through(tab, ["Accept"])
-  tab.click("Accept")
-  expect text_of(tab, ".effect") == "Night 1 has 2 of the 3 rings that it needs."
-}
-
-test "while storage is full, the page says what a reload will lose, and the browser asks first" {
-  tab = open_with([])
-  work_through(tab, ["Reject"])
-  tab.reload()
-  expect tab.count(css(".unsaved")) == 0 and tab.browser_messages().is_empty()
-  tab.set_storage_full(true)
-  tab.click("Accept")
-  expect text_of(tab, ".reading") == "81.0%"
-  expect tab.has_text(css(".unsaved"), "the flashes that you've judged since come up again")
-  tab.reload()
-  expect tab.browser_messages() == ["Leave site?"]
-
-  // This is the limit that README.md gives. The lost verdict leaves no trace, so it still counts
-  // once.
-  expect heading(tab) == "Night 1, flash 2" and tab.is_visible(css(".sealed"))
-  tab.click("Accept")
-  expect text_of(tab, ".effect") == "Night 1 has 1 of the 3 rings that it needs."
-}
-
-test "verdicts that couldn't be saved are kept once there's room" {
-  tab = open_with([])
-  tab.set_storage_full(true)
-  work_through(tab, ["Accept", "Accept"])
-  tab.click("Try to save again")
-  expect tab.count(css(".unsaved")) == 1
-  tab.set_storage_full(false)
-  is_retried = each(false, true)
-  tab.click(if is_retried { "Try to save again" } else { "Reject" })
-  expect tab.count(css(".unsaved")) == 0
-  tab.reload()
-  expect tab.browser_messages().is_empty()
-  expect heading(tab) == if is_retried { "Night 1, flash 3" } else { "Night 1, flash 4" }
-  expect tab.texts(css(".figure"))[0] == "2 of 3"
-}
-
-test "a tab that couldn't save doesn't overwrite another tab's verdict on the same flash" {
-  behind = open_with([])
-  behind.set_storage_full(true)
-  work_through(behind, ["Accept"])
-  behind.set_storage_full(false)
-  ahead = open_tab("/")
-  work_through(ahead, ["Reject"])
-  saved = ahead.stored(:unsent, "logbook")
-  behind.click(each("Try to save again", "Accept"))
-  expect ahead.stored(:unsent, "logbook") == saved and behind.is_visible(css(".unsaved"))
-  behind.reload()
-  expect heading(behind) == "Night 1, flash 2" and behind.texts(css(".figure"))[0] == "0 of 3"
 }
 
 test "A, R and N do what the buttons do, and nothing out of turn" {

@@ -5,6 +5,27 @@ import ../written { rejected }
 
 with test_tabs
 
+test "a flash's figures are shown, and marked where they miss the advice" {
+  tab = open_with([])
+  expect text_of(tab, ".camera hgroup") == "Night 1, flash 1 Ring radius 0.97°"
+  expect text_of(tab, ".gauge strong") == "75% | 1%"
+  expect text_of(tab, ".gauge.poor h3") == "Completeness"
+  expect tab.count(css(".bar.gap")) == 6 and tab.count(css(".camera .sector.gap")) == 6
+  work_through(tab, ["Reject"])
+  expect text_of(tab, ".gauge strong") == "100% | 26%"
+  expect text_of(tab, ".gauge.poor h3") == "Stray light"
+}
+
+test "a sector under dead pixels is drawn as missing, and the ring is still complete" {
+  tab = open_with(rejected(1, 4))
+  expect tab.count(css(".camera .sector.missing")) == 1
+
+  // The next sector is lit, but dead pixels were due three quarters of its light.
+  expect tab.count(css(".bar.missing")) == 2 and tab.count(css(".bar.gap")) == 0
+  expect tab.name_of(css(".bars")).starts_with("Sectors with a gap: 0. Missing: 2.")
+  expect text_of(tab, ".gauge strong") == "100% | 0%"
+}
+
 test "each needle stands at its figure" {
   tab = open_with([])
   tracks = tab.bounding_boxes(css(".track"))

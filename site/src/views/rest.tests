@@ -1,20 +1,16 @@
 import json
 import test_tabs { BrowserTab, css, open_tab, role }
 import ../limits { Limits }
-import ../logbook { Logbook }
 import ../run { FlashId }
-import ../visits { ask_rest, heading, open_limits, open_rejected, set_limit, text_of, work_through }
+import ../visits {
+  ask_rest, heading, open_limits, open_rejected, saved_book, saved_text, set_limit, text_of,
+  work_through,
+}
 import ../written { judged_book }
 
 with test_tabs
 
 const button = "Judge the rest by these limits"
-
-fn saved_text(tab: BrowserTab) -> Text { tab.stored(:unsent, "logbook") else "" }
-
-fn saved_book(tab: BrowserTab) -> Logbook {
-  json.try_decode<Logbook>(saved_text(tab)) else panic("nothing is saved")
-}
 
 // How many verdicts are saved by hand and by limits, and how many of the latter were accepted.
 fn saved_counts(tab: BrowserTab) -> (Int, Int, Int) {
