@@ -1,6 +1,8 @@
-import test_tabs { css, role, wait }
+import test_tabs { css, wait }
 import ./written { steady_nights }
-import ./visits { ask_rest, heading, open_limits, open_rejected, open_with, set_limit }
+import ./visits {
+  finish, judge_rest, open_limits, open_logbook, open_rejected, open_with, set_limit,
+}
 
 with test_tabs
 
@@ -11,10 +13,9 @@ test "nothing spills sideways, from a phone to a laptop" {
   fits = css("html, .panel, .verdicts button")
   expect not tab.overflows_horizontally(fits)
   tab.click("Accept")
-  tab.click(role(:tab, "Logbook"))
+  _ = open_logbook(tab)
   expect not tab.overflows_horizontally(fits)
-  tab.click("Finish the run")
-  tab.click("Finish")
+  finish(tab)
   expect not tab.overflows_horizontally(fits)
 }
 
@@ -24,8 +25,7 @@ test "the limits, their trial and their results fit, from a phone to a laptop" {
   tab.resize(each(360, 768, 1000, 1280), 800)
   fits = css("html, .panel, .controls, .trial, .rest button")
   expect not tab.overflows_horizontally(fits)
-  ask_rest(tab, "2.0")
-  tab.click("Judge the rest")
+  judge_rest(tab, "2.0")
   wait(1s)
   expect not tab.overflows_horizontally(fits)
   expect 0.0 <= tab.bounding_box(css("#ending")).y < 800.0
@@ -41,18 +41,21 @@ test "a refusal doesn't move the button that judges the rest" {
   expect tab.bounding_box(css(".controls")).height == height
 }
 
+type Dialog = finishing | starting_over | judging_rest | logbook_flash | disputed_flash
+
 test "no heading, paragraph or button lies over another, in any dialog" {
   set_time_limit(120s)
   tab = open_with(steady_nights())
   tab.resize(each(360, 1280), 800)
-  for step in each(
-    ["Finish the run"],
-    ["Finish the run", "Finish", "Start a new run"],
-    ["Logbook", "Night 10, flash 3"],
-    ["Limits", "Night 1, flash 1"],
-    ["Limits", "Judge the rest by these limits"],
-  ) {
-    tab.click(step)
+  match each(Dialog.all) {
+    :finishing => tab.click("Finish the run")
+    :starting_over => {
+      finish(tab)
+      tab.click("Start a new run")
+    }
+    :judging_rest => open_limits(tab).click("Judge the rest by these limits")
+    :logbook_flash => open_logbook(tab).click("Night 10, flash 3")
+    :disputed_flash => open_limits(tab).click("Night 1, flash 1")
   }
 
   wait(1s)
@@ -78,15 +81,18 @@ test "Next stays where it is when the effect is unsealed" {
   expect tab.bounding_box("Next flash") == before
 }
 
+type Screen = guide | verdict_and_logbook | limits | results
+
 test "on every screen, Tab reaches each tooltip that a mouse can" {
   tab = open_with(steady_nights())
-  for step in each(
-    ["Field guide"],
-    ["Accept", "Logbook"],
-    ["Limits"],
-    ["Finish the run", "Finish"],
-  ) {
-    tab.click(step)
+  match each(Screen.all) {
+    :guide => tab.click("Field guide")
+    :verdict_and_logbook => {
+      tab.click("Accept")
+      _ = open_logbook(tab)
+    }
+    :limits => _ = open_limits(tab)
+    :results => finish(tab)
   }
 
   var reached = Set<Text>()

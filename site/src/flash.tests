@@ -6,16 +6,7 @@ const first = FlashId { night: 1, number: 1 }
 
 // The 600 flashes of three runs.
 fn survey() -> List<Flash> {
-  var flashes = List<Flash>()
-  for seed in [u32(1), 2, 3] {
-    for night in run.nights() {
-      for number in 1..=run.flashes_per_night {
-        flashes.push(observe(seed, FlashId { night, number }))
-      }
-    }
-  }
-
-  flashes
+  [u32(1), 2, 3].flat_map(seed => run.flashes().map(id => observe(seed, id)))
 }
 
 // How far a flash's reading is from the truth, in tenths of a point.
@@ -110,14 +101,10 @@ test "a gap was still due its photons, dead pixels weren't, and a shower off the
 fn twins(cause: Cause) -> List<(Flash, Flash)> {
   var pairs = List<(Flash, Flash)>()
   for seed in u32(100)..140 {
-    for night in run.nights() {
-      for number in 1..=run.flashes_per_night {
-        id = FlashId { night, number }
-        if sky.cause_of(seed, id) != cause { continue }
-        var rng = run.flash_rng(seed, id)
-        efficiency = F64(run.mirrors(seed).efficiency(night)) / 1000.0
-        pairs.push((observe(seed, id), analyzed(sky.expose(edit rng, cause, efficiency, Set()))))
-      }
+    for id in run.flashes().filter(it => sky.cause_of(seed, it) == cause) {
+      var rng = run.flash_rng(seed, id)
+      efficiency = F64(run.mirrors(seed).efficiency(id.night)) / 1000.0
+      pairs.push((observe(seed, id), analyzed(sky.expose(edit rng, cause, efficiency, Set()))))
     }
   }
 

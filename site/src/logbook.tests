@@ -83,7 +83,8 @@ test "limits judge the rest in order, and the result is saved whole" {
   expect json.try_decode<Logbook>(json.encode(book)) == book
 }
 
-// The ticket's rule, from what's drawn of a flash.
+// Whether a flash meets all four limits, going by the bars that are drawn. It's kept apart from
+// `Limits.passes`, which it checks.
 fn meets(shown: Flash, chosen: Limits) -> Bool {
   bars = shown.stretches.filter_map(it => it.strength)
   shown.figures.completeness >= chosen.least_completeness
@@ -117,6 +118,8 @@ test "limits fill the gaps between scattered verdicts, as if each were judged by
 
   var book = logbook_of(rejected(10, 7) + accepted(3, [800, 700]) + rejected(6, 20))
   var by_hand = copy book
+
+  // This counts the flashes itself, since `judge_rest` takes its order from `run.flashes()`.
   for night in 1..=10 {
     for number in 1..=20 {
       shown = flash.observe(7, FlashId { night, number })

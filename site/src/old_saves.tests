@@ -11,7 +11,8 @@ import ./queue
 import ./run
 import ./trial
 import ./visits {
-  ask_rest, heading, open_limits, open_saved, open_with, ring_line_of, set_limit, text_of,
+  finish, heading, judge_rest, logbook_rows, open_limits, open_logbook, open_saved, open_with,
+  ring_line_of, saved_text, set_limit, sort_by, text_of,
 }
 import ./wording
 import ./written {
@@ -151,11 +152,9 @@ test "a first version's run shows just what today's does, through to its results
 
     if is_ended_by_limits {
       // The limits outlast the run, so both passes keep to the starting ones.
-      ask_rest(tab, "3.0")
-      tab.click("Judge the rest")
+      judge_rest(tab, "3.0")
     } else {
-      tab.click("Finish the run")
-      tab.click("Finish")
+      finish(tab)
     }
 
     expect tab.is_visible(css(".ending"))
@@ -170,11 +169,10 @@ test "a first version's run shows just what today's does, through to its results
 test "a first version's verdicts are still by hand once limits have judged the rest"
     with test_tabs {
   tab = open_limits(open_saved(first_version_text(rejected(1, 20))))
-  ask_rest(tab, "2.0")
-  tab.click("Judge the rest")
-  tab.click(role(:tab, "Logbook"))
-  tab.click(css("th button", text: "Order"))
-  rows = tab.texts(css(".history tbody tr"))
+  judge_rest(tab, "2.0")
+  _ = open_logbook(tab)
+  sort_by(tab, "Order")
+  rows = logbook_rows(tab)
   expect rows[..20].all(it => it.contains("Rejected By hand")) and rows[20].contains("By limits")
 }
 
@@ -202,21 +200,19 @@ const before_photons = `{"seed":7,"entries":[`
 
 test "a run that was saved before there were photons keeps its verdicts, and has them too"
     with test_tabs {
-  tab = open_saved(before_photons)
-  tab.click(role(:tab, "Logbook"))
-  expect tab.texts(css(".history tbody tr")).count(it => it.contains("Rejected By hand")) == 6
+  tab = open_logbook(open_saved(before_photons))
+  expect logbook_rows(tab).count(it => it.contains("Rejected By hand")) == 6
   expect ring_line_of(tab, "Night 1, flash 6")
     == "Ring radius 1.23° · 869 photons caught, of 1,442 due"
-  expect tab.stored(:unsent, "logbook") == before_photons
+  expect saved_text(tab) == before_photons
 }
 
 test "a run that was saved before the edge made gaps goes by the new figures everywhere"
     with test_tabs {
   saved = before_edge_gaps()
-  tab = open_saved(saved)
-  tab.click(role(:tab, "Logbook"))
+  tab = open_logbook(open_saved(saved))
   tab.type("Rows per page", "100")
-  rows = tab.texts(css(".history tbody tr")).reversed()
+  rows = logbook_rows(tab).reversed()
   expect rows.size == 80 and rows.all(it => it.contains("Rejected By hand"))
   expect rows[78].starts_with("Night 4, flash 19 79 Rejected By hand 75%")
   expect rows[0].starts_with("Night 1, flash 1 1 Rejected By hand 75%")
@@ -233,7 +229,7 @@ test "a run that was saved before the edge made gaps goes by the new figures eve
     expect tab.texts(css(".disputes .link")).has("Night 4, flash 19") == (least == 75)
   }
 
-  expect tab.stored(:unsent, "logbook") == saved
+  expect saved_text(tab) == saved
 }
 
 test "a new verdict is saved under today's edition, and leaves the old figures in the save"
@@ -241,11 +237,11 @@ test "a new verdict is saved under today's edition, and leaves the old figures i
   tab = open_saved(before_edge_gaps())
   tab.click("Accept")
   tab.reload()
-  tab.click(role(:tab, "Logbook"))
+  _ = open_logbook(tab)
   tab.type("Rows per page", "100")
-  rows = tab.texts(css(".history tbody tr")).reversed()
+  rows = logbook_rows(tab).reversed()
   expect rows.size == 81 and rows[78].starts_with("Night 4, flash 19 79 Rejected By hand 75%")
-  text = tab.stored(:unsent, "logbook") else ""
+  text = saved_text(tab)
   saved = json.parse(text)
   cut_off = saved.at("entries").item(78)
   expect cut_off.at("completeness").int() == 83
@@ -262,10 +258,9 @@ type Earlier = List<Figures> where 1 <= it.size <= 3
 test "a flash has one set of figures, whatever an earlier version saved" (shown: Earlier)
     with test_tabs {
   set_time_limit(120s)
-  tab = open_saved(unnumbered_text(shown))
-  tab.click(role(:tab, "Logbook"))
+  tab = open_logbook(open_saved(unnumbered_text(shown)))
   name = "Night 1, flash {shown.size}"
-  row = tab.texts(css(".history tbody tr"))[0]
+  row = logbook_rows(tab)[0]
   tab.click(role(:button, name))
   gauges = tab.texts(css("dialog .gauge strong")).join(" ")
   expect row.starts_with("{name} {shown.size} Rejected By hand {gauges} ")

@@ -1,7 +1,9 @@
 // What's saved, and what happens when the save is damaged, storage is full or another tab acts.
 import test_tabs { css, open_tab }
 import ./run { FlashId, Seed }
-import ./visits { finish, heading, open_with, saved_book, text_of, work_through }
+import ./visits {
+  finish, heading, open_with, saved_book, saved_text, start_over, text_of, work_through,
+}
 import ./written { accepted, logbook_text }
 
 with test_tabs
@@ -19,8 +21,7 @@ test "a damaged logbook gives a new run, and the page says so" {
 
 test "a run whose truth is out doesn't begin again when its save is cleared" {
   tab = open_tab("/")
-  tab.click("Finish the run")
-  tab.click("Finish")
+  finish(tab)
   finished = saved_book(tab)
   tab.store(:unsent, "logbook", none)
   tab.click("Accept")
@@ -56,8 +57,7 @@ test "no flash is judged twice, or after its run's truth is out" (visit: Visit) 
         tab.click("Next flash")
       }
       :run_button => {
-        tab.click(if is_over { "Start a new run" } else { "Finish the run" })
-        tab.click(if is_over { "Start" } else { "Finish" })
+        if is_over { start_over(tab) } else { finish(tab) }
         if tab.count(css(".ending")) == 1 { revealed.add(saved_book(tab).seed) }
       }
       :reload => tab.reload()
@@ -70,20 +70,23 @@ test "no flash is judged twice, or after its run's truth is out" (visit: Visit) 
   }
 }
 
+type Act = accepting | rejecting | finishing | starting_over
+
 // Only :unsent outlasts a crash, as test/crash.py shows for verdicts.
 test "whatever the student does is saved where a crash can't lose it, and nowhere else" {
   tab = open_tab("/")
-  var last: Text? = none
-  for steps in [
-    ["Accept"],
-    ["Next flash", "Reject"],
-    ["Finish the run", "Finish"],
-    ["Start a new run", "Start"],
-  ] {
-    for step in steps { tab.click(step) }
-    expect tab.stored(:unsent, "logbook") != last
+  var last = ""
+  for act in Act.all {
+    match act {
+      :accepting => work_through(tab, ["Accept"])
+      :rejecting => tab.click("Reject")
+      :finishing => finish(tab)
+      :starting_over => start_over(tab)
+    }
+
+    expect saved_text(tab) != last
     expect tab.stored_keys(:local).is_empty() and tab.stored_keys(:session).is_empty()
-    last = tab.stored(:unsent, "logbook")
+    last = saved_text(tab)
   }
 }
 
@@ -174,9 +177,9 @@ test "a tab that couldn't save doesn't overwrite another tab's verdict on the sa
   behind.set_storage_full(false)
   ahead = open_tab("/")
   work_through(ahead, ["Reject"])
-  saved = ahead.stored(:unsent, "logbook")
+  saved = saved_text(ahead)
   behind.click(each("Try to save again", "Accept"))
-  expect ahead.stored(:unsent, "logbook") == saved and behind.is_visible(css(".unsaved"))
+  expect saved_text(ahead) == saved and behind.is_visible(css(".unsaved"))
   behind.reload()
   expect heading(behind) == "Night 1, flash 2" and behind.texts(css(".figure"))[0] == "0 of 3"
 }

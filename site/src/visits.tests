@@ -6,13 +6,20 @@
 import json
 import test_tabs { BrowserTab, css, open_tab, role }
 import ./logbook { Logbook }
+import ./run { FlashNumber, Night }
 import ./written { Line, judged_book, logbook_text, read_logbook }
 
+// A save of today's version, with these verdicts. With none, it's a fresh run.
 pub fn open_with(lines: [Line]) -> BrowserTab { open_saved(logbook_text(lines)) }
 
 // As if the first flashes had been rejected one by one.
 pub fn open_rejected(count: Size) -> BrowserTab {
   open_saved(json.encode(judged_book(count, :rejected)))
+}
+
+// Has this flash waiting for its verdict, by rejecting all that come before it.
+pub fn open_at(night: Night, number: FlashNumber) -> BrowserTab {
+  open_rejected((night - 1) * run.flashes_per_night + number - 1)
 }
 
 // A fresh run with other flashes.
@@ -39,9 +46,9 @@ pub fn work_through(tab: BrowserTab, verdicts: [Str]) {
   }
 }
 
-pub fn finish(tab: BrowserTab) {
-  tab.click("Finish the run")
-  tab.click("Finish")
+pub fn open_logbook(tab: BrowserTab) -> BrowserTab {
+  tab.click(role(:tab, "Logbook"))
+  tab
 }
 
 pub fn open_limits(tab: BrowserTab) -> BrowserTab {
@@ -59,6 +66,26 @@ pub fn ask_rest(tab: BrowserTab, tallest_bar: Str) {
   set_limit(tab, "Tallest bar", tallest_bar)
   tab.click("Judge the rest by these limits")
 }
+
+pub fn judge_rest(tab: BrowserTab, tallest_bar: Str) {
+  ask_rest(tab, tallest_bar)
+  tab.click("Judge the rest")
+}
+
+pub fn finish(tab: BrowserTab) {
+  tab.click("Finish the run")
+  tab.click("Finish")
+}
+
+pub fn start_over(tab: BrowserTab) {
+  tab.click("Start a new run")
+  tab.click("Start")
+}
+
+// Clicks a heading of the table that's showing.
+pub fn sort_by(tab: BrowserTab, column: Str) { tab.click(css("th button", text: column)) }
+
+pub fn logbook_rows(tab: BrowserTab) -> List<Text> { tab.texts(css(".history tbody tr")) }
 
 // Opens a flash from the table that's showing, and reads the line above its picture.
 pub fn ring_line_of(tab: BrowserTab, flash_name: Str) -> Text {

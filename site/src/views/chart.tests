@@ -1,5 +1,5 @@
 import test_tabs { BrowserTab, css, role, wait }
-import ../visits { open_with, text_of }
+import ../visits { finish, open_with, text_of }
 import ../written { accepted, rejected, steady_nights }
 
 with test_tabs
@@ -90,15 +90,13 @@ test "the page suggests finishing once each night is settled or out of flashes" 
 
 test "a finished run's dashes are at the real efficiencies" {
   tab = open_with([])
-  tab.click("Finish the run")
-  tab.click("Finish")
+  finish(tab)
   expect is_drawn_at(tab, ".truth", [83.7, 83.2, 82.7, 82.2, 66.5, 66.0, 65.5, 80.2, 79.7, 79.2])
 }
 
 test "the keyboard can get a night's count of rings and its real efficiency" {
   tab = open_with(accepted(1, [810, 830, 850, 830]))
-  tab.click("Finish the run")
-  tab.click("Finish")
+  finish(tab)
   tab.press("tab")
   wait(1s)
   expect tab.texts(role(:tooltip)) == ["Night 1: 83.0 ± 1.5% from 4 rings, and really 83.7%"]

@@ -1,6 +1,7 @@
 import test_tabs { css, role }
 import ../visits {
-  open_limits, open_rejected, open_with, ring_line_of, set_limit, text_of, work_through,
+  logbook_rows, open_limits, open_logbook, open_rejected, open_with, ring_line_of, set_limit,
+  sort_by, text_of, work_through,
 }
 
 with test_tabs
@@ -28,10 +29,10 @@ test "the list starts in order of flash, and sorts by the tallest bar both ways"
   tab = open_limits(open_rejected(20))
   expect tab.texts(css(".disputes .link"))[0] == "Night 1, flash 3"
   bars = css(".disputes tbody td:nth-child(5)")
-  tab.click(css("th button", text: "Tallest bar"))
+  sort_by(tab, "Tallest bar")
   names = tab.texts(css(".disputes .link"))
   expect names.size == 13 and names[0] == "Night 1, flash 10" and tab.texts(bars)[0] == "1.3×"
-  tab.click(css("th button", text: "Tallest bar"))
+  sort_by(tab, "Tallest bar")
   expect tab.texts(css(".disputes .link"))[..3]
     == ["Night 1, flash 16", "Night 1, flash 11", "Night 1, flash 5"]
   expect tab.texts(bars)[..3] == ["2.4×", "2.0×", "1.8×"]
@@ -40,12 +41,11 @@ test "the list starts in order of flash, and sorts by the tallest bar both ways"
 test "a ring with a question mark is listed with it, though the logbook gives just its figure" {
   tab = open_limits(open_rejected(40))
   tab.click("Leave out rings with a question mark")
-  tab.click(css("th button", text: "Completeness"))
+  sort_by(tab, "Completeness")
   marked = tab.texts(css(".disputes tbody tr")).filter(it => it.contains("%?"))
   expect marked.map(it => it.first_bytes(17)).sorted() == ["Night 2, flash 19", "Night 2, flash 20"]
-  tab.click(role(:tab, "Logbook"))
-  expect tab.texts(css(".history tbody tr"))[1]
-    .starts_with("Night 2, flash 19 39 Rejected By hand 90% ")
+  _ = open_logbook(tab)
+  expect logbook_rows(tab)[1].starts_with("Night 2, flash 19 39 Rejected By hand 90% ")
 }
 
 test "a listed flash opens as it does in the logbook" {

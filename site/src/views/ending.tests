@@ -1,11 +1,11 @@
 // In the run that these open, the mirrors start at 83.7% and lose half a point a night. A storm
 // takes 15.2 points more on nights 5 to 7.
-import test_tabs { BrowserTab, css, open_tab }
+import test_tabs { css, open_tab }
 import ../visits {
-  ask_rest, finish, heading, open_limits, open_rejected, open_with, set_limit, text_of,
-  work_through,
+  finish, heading, judge_rest, open_at, open_limits, open_rejected, open_with, saved_text,
+  set_limit, start_over, text_of, work_through,
 }
-import ../written { accepted, rejected }
+import ../written { accepted }
 
 with test_tabs
 
@@ -62,12 +62,11 @@ test "the question about finishing counts the nights that are settled" {
 
 test "the results score hand and limits apart, and keep the limits that judged" {
   tab = open_limits(open_rejected(20))
-  ask_rest(tab, "2.0")
-  tab.click("Judge the rest")
-  before = (tab.stored(:unsent, "logbook"), text_of(tab, ".ending"))
+  judge_rest(tab, "2.0")
+  before = (saved_text(tab), text_of(tab, ".ending"))
   set_limit(tab, "Tallest bar", "5.0")
   tab.reload()
-  expect (tab.stored(:unsent, "logbook"), text_of(tab, ".ending")) == before
+  expect (saved_text(tab), text_of(tab, ".ending")) == before
   expect text_of(tab, ".by-hand dd") == "8 of 20 | 0 | 12"
   expect text_of(tab, ".by-limits dd") == "177 of 180 | 0 | 3"
   expect text_of(tab, ".by-limits p")
@@ -92,7 +91,7 @@ test "a run that's finished while an effect is showing stays finished after a re
 }
 
 test "the last flash shows its effect before the results" {
-  tab = open_with(run.nights()[..9].flat_map(night => rejected(night, 20)) + rejected(10, 19))
+  tab = open_at(10, 20)
   expect heading(tab) == "Night 10, flash 20"
   tab.click("Reject")
   expect text_of(tab, ".effect") == "Night 10 has 0 of the 3 rings that it needs."
@@ -106,8 +105,7 @@ test "a new run has other flashes and an empty chart" {
   tab.click("Start a new run")
   tab.click("Cancel")
   expect tab.texts(css(".figure"))[0] == "80.0 ±1.7"
-  tab.click("Start a new run")
-  tab.click("Start")
+  start_over(tab)
   expect tab.texts(css(".figure")) == List.filled(10, "0 of 3")
   expect heading(tab) == "Night 1, flash 1" and text_of(tab, ".gauge strong") != "75% | 1%"
 }
@@ -119,8 +117,7 @@ test "a question that was left open doesn't finish or erase another tab's new ru
   if not is_erasing { slow.click("Finish the run") }
   finish(quick)
   if is_erasing { slow.click("Start a new run") }
-  quick.click("Start a new run")
-  quick.click("Start")
+  start_over(quick)
   work_through(quick, ["Accept"])
   slow.click(if is_erasing { "Start" } else { "Finish" })
   expect heading(slow) == "Night 1, flash 2" and heading(quick) == "Night 1, flash 2"

@@ -1,7 +1,7 @@
 import test_tabs { BrowserTab, css, role, wait }
 import ../visits {
-  ask_rest, heading, open_limits, open_rejected, open_saved, open_with, ring_line_of, set_limit,
-  text_of, work_through,
+  heading, judge_rest, logbook_rows, open_at, open_limits, open_logbook, open_rejected, open_with,
+  ring_line_of, sort_by, text_of, work_through,
 }
 import ../written { accepted, rejected }
 
@@ -14,11 +14,10 @@ fn filter_by(tab: BrowserTab, column: Str, choice: Str) {
 }
 
 test "the logbook lists judged flashes, newest first, and not the one that's waiting" {
-  tab = open_with([])
-  tab.click(role(:tab, "Logbook"))
+  tab = open_logbook(open_with([]))
   expect tab.is_visible("Each flash that you judge will be listed here.")
   work_through(tab, ["Accept", "Reject", "Accept"])
-  expect tab.texts(css(".history tbody tr")) == [
+  expect logbook_rows(tab) == [
     "Night 1, flash 3 3 Accepted By hand 100% 3% 84.5% Whole ring Good call",
     "Night 1, flash 2 2 Rejected By hand 100% 26% 81.0% Shower nearby Good call",
     "Night 1, flash 1 1 Accepted By hand 75% 1% 58.5% Cut off by the edge Mistake",
@@ -26,18 +25,17 @@ test "the logbook lists judged flashes, newest first, and not the one that's wai
 }
 
 test "the logbook sorts readings as numbers, and flashes by night" {
-  tab = open_with(accepted(10, [1050]) + accepted(2, [990]) + rejected(3, 1))
-  tab.click(role(:tab, "Logbook"))
-  tab.click(css("th button", text: "Reading"))
+  tab = open_logbook(open_with(accepted(10, [1050]) + accepted(2, [990]) + rejected(3, 1)))
+  sort_by(tab, "Reading")
   expect text_of(tab, ".history .link") == "Night 3, flash 1 | Night 2, flash 1 | Night 10, flash 1"
-  tab.click(css("th button", text: "Flash"))
+  sort_by(tab, "Flash")
   expect text_of(tab, ".history .link") == "Night 2, flash 1 | Night 3, flash 1 | Night 10, flash 1"
 }
 
 test "mistakes have a red badge, and the filters find them" {
   tab = open_with([])
   work_through(tab, ["Accept", "Reject", "Reject", "Accept", "Reject", "Reject"])
-  tab.click(role(:tab, "Logbook"))
+  _ = open_logbook(tab)
   expect tab.texts(css(".history .badge.danger")) == List.filled(3, "Mistake")
   expect tab.texts(css(".history .badge:not(.danger)")) == List.filled(3, "Good call")
   filter_by(tab, "Call", "Mistake")
@@ -51,8 +49,7 @@ test "mistakes have a red badge, and the filters find them" {
 }
 
 test "an old flash opens with the effect that it had, and can't be judged again" {
-  tab = open_with([])
-  tab.click(role(:tab, "Logbook"))
+  tab = open_logbook(open_with([]))
   work_through(tab, ["Accept", "Accept"])
   tab.click(role(:button, "Night 1, flash 1"))
   expect text_of(tab, "dialog .gauge strong") == "75% | 1%"
@@ -66,11 +63,10 @@ test "an old flash opens with the effect that it had, and can't be judged again"
 
 test "the logbook shows and filters who judged" {
   tab = open_limits(open_rejected(20))
-  ask_rest(tab, "2.0")
-  tab.click("Judge the rest")
-  tab.click(role(:tab, "Logbook"))
-  tab.click(css("th button", text: "Order"))
-  rows = tab.texts(css(".history tbody tr"))
+  judge_rest(tab, "2.0")
+  _ = open_logbook(tab)
+  sort_by(tab, "Order")
+  rows = logbook_rows(tab)
   expect rows[19].starts_with("Night 1, flash 20 20 Rejected By hand")
   expect rows[20].starts_with("Night 2, flash 1 21") and rows[20].contains("By limits")
   tab.click(role(:button, "Night 2, flash 1"))
@@ -82,10 +78,10 @@ test "the logbook shows and filters who judged" {
 }
 
 test "a flash opens with its radius and photons after a reload" {
-  tab = open_rejected(5)
+  tab = open_at(1, 6)
   tab.click("Reject")
   tab.reload()
-  tab.click(role(:tab, "Logbook"))
+  _ = open_logbook(tab)
   expect ring_line_of(tab, "Night 1, flash 6")
     == "Ring radius 1.23° · 869 photons caught, of 1,442 due"
   expect heading(tab) == "Night 1, flash 7" and not tab.has_text(css(".camera"), "photons")
@@ -95,7 +91,7 @@ test "a ring that's cut off was due its light past the edge, and opens with all 
   set_time_limit(120s)
   tab = open_rejected(36)
   tab.resize(360, 800)
-  tab.click(role(:tab, "Logbook"))
+  _ = open_logbook(tab)
   tab.click(role(:button, "Night 2, flash 16"))
   wait(1s)
   expect text_of(tab, "dialog .reading") == "47.0%"
@@ -107,12 +103,11 @@ test "a ring that's cut off was due its light past the edge, and opens with all 
 
 test "flashes that the limits accepted and rejected open with their photons" {
   tab = open_limits(open_rejected(20))
-  ask_rest(tab, "3.0")
-  tab.click("Judge the rest")
-  tab.click(role(:tab, "Logbook"))
+  judge_rest(tab, "3.0")
+  _ = open_logbook(tab)
   tab.type("Rows per page", "100")
-  tab.click(css("th button", text: "Flash"))
-  rows = tab.texts(css(".history tbody tr"))
+  sort_by(tab, "Flash")
+  rows = logbook_rows(tab)
   expect rows[56].starts_with("Night 3, flash 17 57 Accepted By limits")
   expect rows[92].starts_with("Night 5, flash 13 93 Rejected By limits")
   expect ring_line_of(tab, "Night 3, flash 17")

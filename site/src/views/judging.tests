@@ -1,20 +1,22 @@
-import test_tabs { css, open_tab, role, wait }
-import ../visits { heading, open_seed, open_with, text_of, work_through }
-import ../written { accepted, rejected, steady_nights }
+import test_tabs { css, role, wait }
+import ../visits {
+  heading, open_at, open_logbook, open_seed, open_with, saved_text, text_of, work_through,
+}
+import ../written { steady_nights }
 
 with test_tabs
 
 test "a ring's reading is nowhere on the page or in storage until it's judged" {
-  tab = open_with(rejected(1, 2))
+  tab = open_at(1, 3)
   for stage in ["Raw", "Cleaned", "Fitted"] {
     tab.click(stage)
     expect not tab.screen().contains("84.5") and tab.is_visible(css(".sealed"))
   }
 
-  expect not (tab.stored(:unsent, "logbook") else "").contains("845")
+  expect not saved_text(tab).contains("845")
   tab.click(each("Accept", "Reject"))
   expect text_of(tab, ".reading") == "84.5%" and not tab.is_visible(css(".sealed"))
-  expect (tab.stored(:unsent, "logbook") else "").contains("845")
+  expect saved_text(tab).contains("845")
   tab.click("Next flash")
   expect tab.is_visible(css(".sealed")) and tab.count(css(".reading")) == 0
 }
@@ -133,11 +135,11 @@ test "a key that's held down judges only one flash" {
 }
 
 test "keys judge nothing from a question or from the logbook" {
-  tab = open_with(rejected(1, 1))
+  tab = open_at(1, 2)
   tab.click("Finish the run")
   tab.press("a")
   tab.click("Cancel")
-  tab.click(role(:tab, "Logbook"))
+  _ = open_logbook(tab)
   tab.press("a")
   tab.click(role(:button, "Night 1, flash 1"))
   tab.press("a")

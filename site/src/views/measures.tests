@@ -1,7 +1,7 @@
 import test_tabs { css }
 import ../run { FlashId }
-import ../visits { heading, open_limits, open_seed, open_with, text_of, work_through }
-import ../written { rejected }
+import ../visits { heading, open_at, open_limits, open_seed, open_with, text_of, work_through }
+import ../written
 
 with test_tabs
 
@@ -17,7 +17,7 @@ test "a flash's figures are shown, and marked where they miss the advice" {
 }
 
 test "a sector under dead pixels is drawn as missing, and the ring is still complete" {
-  tab = open_with(rejected(1, 4))
+  tab = open_at(1, 5)
   expect tab.count(css(".camera .sector.missing")) == 1
 
   // The next sector is lit, but dead pixels were due three quarters of its light.
@@ -38,7 +38,7 @@ test "each needle stands at its figure" {
 
 test "each lit bar is as tall as its sector is bright" {
   // This flash is an arc, so its bars differ widely.
-  tab = open_with(rejected(1, 5))
+  tab = open_at(1, 6)
   stretches = flash.observe(written.seed, FlashId { night: 1, number: 6 }).stretches
   usual_height = 0.36 * (tab.bounding_box(css(".bars")).height - 1.0)
   for index, bar in tab.bounding_boxes(css(".bar")) {
@@ -49,7 +49,7 @@ test "each lit bar is as tall as its sector is bright" {
 }
 
 test "a flash with no stray light at all is marked as good" {
-  tab = open_with(rejected(1, 3))
+  tab = open_at(1, 4)
   expect text_of(tab, ".gauge strong") == "100% | 0%"
   expect tab.count(css(".gauge.poor")) == 0
 }
@@ -70,33 +70,34 @@ test "stray light of 5% has a check mark, and 6% misses the advice" {
 
 test "an arc that passes only by its missing sectors has a question mark" {
   // This flash has 20 lit sectors, 2 gaps and 2 missing, which is 20 of 22 or else 20 of 24.
-  tab = open_with(run.nights()[..8].flat_map(night => rejected(night, 20)) + rejected(9, 7))
+  tab = open_at(9, 8)
   expect text_of(tab, ".gauge.question-mark") == "Completeness 90% May be as low as 83%"
   question_mark = tab.attribute(css(".question-mark path:nth-of-type(1)"), "d")
   expect question_mark != tab.attribute(css(".gauge:not(.question-mark) path"), "d")
 }
 
 test "a whole ring with a missing sector has no question mark" {
-  tab = open_with(rejected(1, 4))
+  tab = open_at(1, 5)
   expect tab.count(css(".bar.missing")) == 2 and tab.count(css(".question-mark")) == 0
   expect text_of(tab, ".gauge small") == "Good from 90% | Good up to 5%"
 }
 
 test "a whole ring's sector that's mostly dead pixels isn't drawn as a shower's bump" {
   // On a camera with no dead pixels, this ring's brightest sector is 1.6 times the usual.
-  tab = open_with(run.nights()[..4].flat_map(night => rejected(night, 20)) + rejected(5, 17))
+  tab = open_at(5, 18)
   expect text_of(tab, ".gauge strong").starts_with("100%")
   usual_height = 0.36 * (tab.bounding_box(css(".bars")).height - 1.0)
   expect tab.bounding_boxes(css(".bar")).count(bar => bar.height > 2.0 * usual_height) == 0
 }
 
 test "a flash shows its tallest bar" {
-  (judged, shown) = each((0, "1.4×"), (10, "2.0×"), (15, "2.4×"))
-  expect text_of(open_with(rejected(1, judged)), ".tallest") == "Tallest bar {shown}"
+  (number, shown) = each((1, "1.4×"), (11, "2.0×"), (16, "2.4×"))
+  expect text_of(open_at(1, number), ".tallest") == "Tallest bar {shown}"
 }
 
 test "a dashed bar beside dead pixels isn't the tallest" {
-  tab = open_with(run.nights()[..4].flat_map(night => rejected(night, 20)) + rejected(5, 17))
+  // Dead pixels were due most of the light in one of this ring's sectors.
+  tab = open_at(5, 18)
   expect text_of(tab, ".tallest") == "Tallest bar 1.6×"
   expect tab.name_of(css(".bars")).ends_with("The brightest is 1.6 times the usual.")
 }

@@ -1,8 +1,8 @@
 import test_tabs { BrowserTab, css }
 import ../point { Point }
 import ../run { FlashId }
-import ../visits { open_with }
-import ../written { rejected }
+import ../visits { open_at, open_with }
+import ../written
 
 with test_tabs
 
@@ -31,7 +31,7 @@ fn drawn_as(tab: BrowserTab, class: Str) -> List<Point> {
 
 test "ring light is drawn on the fitted circle, and a shower off it" {
   // This flash has a shower beside its ring, whose radius is 6.9 pixels.
-  tab = open_with(rejected(1, 1))
+  tab = open_at(1, 2)
   middle = css(".camera .center")
   center = Point {
     x: number_in(tab.attribute(middle, "cx")),

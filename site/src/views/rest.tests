@@ -3,8 +3,8 @@ import test_tabs { BrowserTab, css, open_tab, role }
 import ../limits { Limits }
 import ../run { FlashId }
 import ../visits {
-  ask_rest, heading, open_limits, open_rejected, saved_book, saved_text, set_limit, text_of,
-  work_through,
+  ask_rest, finish, heading, judge_rest, open_limits, open_rejected, saved_book, saved_text,
+  set_limit, start_over, text_of, work_through,
 }
 import ../written { judged_book }
 
@@ -61,8 +61,7 @@ test "limits can judge the one flash that's left" {
 
 test "a finished run's rest can't be judged" {
   tab = open_limits(open_rejected(each(5, 20)))
-  tab.click("Finish the run")
-  tab.click("Finish")
+  finish(tab)
   expect tab.is_disabled(button)
   expect text_of(tab, ".rest p") == "The run is over, so nothing more can be judged."
 }
@@ -89,21 +88,25 @@ test "a verdict that this tab hasn't heard of stands too" {
   expect saved_counts(tab) == (22, 178, 103)
 }
 
+type Meanwhile = judged | finished | replaced
+
 test "a yes does nothing if another tab has ended or replaced the run" {
   tab = open_limits(open_rejected(20))
   ask_rest(tab, "2.0")
   other = open_limits(open_tab("/"))
   set_limit(other, "Tallest bar", "5.0")
-  steps: List<Str> = each(
-    [button, "Judge the rest"],
-    ["Finish the run", "Finish"],
-    ["Finish the run", "Finish", "Start a new run", "Start"],
-  )
+  match each(Meanwhile.all) {
+    :judged => judge_rest(other, "5.0")
+    :finished => finish(other)
+    :replaced => {
+      finish(other)
+      start_over(other)
 
-  for step in steps { other.click(step) }
+      // The new run has enough verdicts, so only its seed can stop the limits.
+      work_through(other, List.filled(20, "Reject"))
+    }
+  }
 
-  // The new run has enough verdicts, so only its seed can stop the limits.
-  if steps.size == 4 { work_through(other, List.filled(20, "Reject")) }
   before = saved_text(other)
   tab.click("Judge the rest")
   expect saved_text(other) == before and text_of(tab, ".progress") == text_of(other, ".progress")
@@ -112,8 +115,7 @@ test "a yes does nothing if another tab has ended or replaced the run" {
 test "limits judge under the warning when storage is full, and are saved whole or not at all" {
   tab = open_limits(open_rejected(20))
   tab.set_storage_full(true)
-  ask_rest(tab, "2.0")
-  tab.click("Judge the rest")
+  judge_rest(tab, "2.0")
   expect tab.is_visible(css(".ending")) and tab.is_visible(css(".unsaved"))
   expect saved_counts(tab) == (20, 0, 0)
   tab.set_storage_full(false)

@@ -1,6 +1,7 @@
 import test_tabs { BrowserTab, css }
 import ../visits {
-  heading, open_limits, open_rejected, open_with, set_limit, text_of, work_through,
+  finish, heading, open_limits, open_rejected, open_with, saved_text, set_limit, text_of,
+  work_through,
 }
 
 with test_tabs
@@ -32,7 +33,7 @@ test "the trial follows each verdict and each limit, and leaves the main chart a
 
 test "trying limits changes no verdict, nothing on the main chart, and not the queue" {
   tab = open_limits(open_rejected(20))
-  before = (tab.stored(:unsent, "logbook"), text_of(tab, ".progress"))
+  before = (saved_text(tab), text_of(tab, ".progress"))
   for (typed, passing, estimate) in [
     ("3.0", "13 of 20 | 1 | 0", "84.8 ±2.4"),
     ("2.4", "13 of 20 | 1 | 0", "84.8 ±2.4"),
@@ -42,7 +43,7 @@ test "trying limits changes no verdict, nothing on the main chart, and not the q
   ] {
     set_limit(tab, "Tallest bar", typed)
     expect counts(tab) == passing and tab.texts(css(".trial .figure"))[0] == estimate
-    expect (tab.stored(:unsent, "logbook"), text_of(tab, ".progress")) == before
+    expect (saved_text(tab), text_of(tab, ".progress")) == before
     expect heading(tab) == "Night 2, flash 1"
   }
 }
@@ -57,8 +58,7 @@ test "rings with a question mark pass once their box is unticked" {
 test "a finished run's trial adds the truth and its own miss, but no unjudged flash" {
   tab = open_limits(open_rejected(5))
   expect tab.count(css(".truth")) == 0 and counts(tab) == "3 of 5 | 0 | 0"
-  tab.click("Finish the run")
-  tab.click("Finish")
+  finish(tab)
   expect tab.count(css(".trial .truth")) == 10 and tab.count(css(".trial .mean")) == 1
   expect trial_night(tab, 1) == "Trial, night 1: 80.5 ± 2.6% from 3 rings, and really 83.7%"
   expect tab.texts(css(".trial .figure"))[1..] == List.filled(9, "0 of 3")

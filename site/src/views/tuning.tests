@@ -1,5 +1,5 @@
 import test_tabs { BrowserTab, css, open_tab, role }
-import ../visits { heading, open_limits, open_with, set_limit, text_of }
+import ../visits { finish, heading, open_limits, open_with, set_limit, start_over, text_of }
 
 with test_tabs
 
@@ -19,7 +19,8 @@ test "the limits outlast a reload and a new run, and other tabs follow them" {
   set_limit(tab, "Tallest bar", "2")
   other.click(question_mark_box)
   expect shown_limits(other) == ("80 0 2.0", false)
-  for step in ["Finish the run", "Finish", "Start a new run", "Start"] { tab.click(step) }
+  finish(tab)
+  start_over(tab)
   tab.reload()
   expect shown_limits(open_limits(tab)) == ("80 0 2.0", false)
   expect tab.stored_keys(:local).is_empty()

@@ -1,5 +1,5 @@
 import test_tabs { css, open_tab, wait }
-import ../visits { heading, open_rejected, open_with, text_of, work_through }
+import ../visits { heading, open_at, open_with, text_of, work_through }
 
 with test_tabs
 
@@ -42,7 +42,7 @@ test "a flash has only its radius until it's judged, and then its photons at eve
 }
 
 test "a verdict that a reload loses takes its photons with it" {
-  tab = open_rejected(5)
+  tab = open_at(1, 6)
   tab.set_storage_full(true)
   tab.click("Reject")
   expect tab.has_text(css(".camera"), "869 photons")
@@ -52,7 +52,7 @@ test "a verdict that a reload loses takes its photons with it" {
 
 test "the whole line can be read on any screen, and adding its photons moves nothing" {
   set_time_limit(120s)
-  tab = open_rejected(28)
+  tab = open_at(2, 9)
   width = each(320, 360, 450, 1000, 1280)
   tab.resize(width, 1000)
   parts = css(".camera :is(h2, hgroup p, .segmented, .picture)")
