@@ -19,7 +19,7 @@ pub data Figures {
 pub Figures is Json { has_question_mark as "has_doubt" }
 
 // This numbers the rules below. Raise it with any change that moves a flash's figures, here or in
-// an earlier step, so that judged.stet works out those in older saves again.
+// the cleaning or the fit, so that judged.stet works out those in older saves again.
 pub const edition = 1
 
 // These are advice. The verdict is the student's.

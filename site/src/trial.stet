@@ -1,4 +1,4 @@
-// What some limits would make of the flashes that have been flashes.
+// What some limits would make of the flashes that have been judged.
 import ./estimate
 import ./flash
 import ./judged { Judged }
