@@ -134,6 +134,15 @@ test "a logbook that an earlier version saves later doesn't replace this one" wi
   expect heading(tab) == "Night 1, flash 3"
 }
 
+test "a ring that an earlier version judges in another tab isn't counted again" with test_tabs {
+  tab = open_with([])
+  tab.store(:unsent, "logbook", first_version_text(accepted(1, [585])), is_heard: false)
+  tab.click("Accept")
+  expect heading(tab) == "Night 1, flash 2"
+  tab.click("Reject")
+  expect text_of(tab, ".effect") == "Night 1 has 1 of the 3 rings that it needs."
+}
+
 test "a first version's run shows just what today's does, through to its results" with test_tabs {
   set_time_limit(120s)
   lines = each(
